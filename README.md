@@ -1,0 +1,3 @@
+# leakplan
+
+Plans where to mount gas detectors in a chemical plant. SPEC.md has the brief.

@@ -1,0 +1,100 @@
+// The engineer's description of a plant, and how it's read from JSON.
+import json { Json }
+
+pub type Money = Decimal(2)
+pub type Cost = Money where it >= 0, "can't be negative"
+
+pub type Name = Text where is_name(it), "can't be blank or hold control characters"
+pub type Positive = F64 where it > 0.0 and it.is_finite(), "must be above 0"
+pub type CellCount = Int where it >= 1, "must be at least 1"
+pub type Coordinate = Int where it >= 0, "can't be negative"
+pub type Deadline = Int where it >= 2, "must be at least 2, since the first reading is after 1 s"
+
+// No wind on record is this fast, and the work of following a plume grows with the speed.
+pub type WindSpeed = F64 where 0.0 < it <= 150.0, "must be above 0 and at most 150"
+pub type Bearing = F64 where 0.0 <= it <= 360.0, "must be 0 to 360"
+pub type Swing = F64 where 0.0 <= it <= 180.0, "must be 0 to 180"
+
+// The wind is followed a second at a time, so it can't wander faster than that.
+pub type SwingTime = F64 where it >= 1.0 and it.is_finite(), "must be at least 1"
+
+// Pasquill's classes, from A (a sunny day with strong mixing) to F (a still, clear night).
+pub type Stability = a | b | c | d | e | f
+
+pub data Grid { columns: CellCount, rows: CellCount, cell_m: Positive }
+
+// Columns count east and rows count north, from 0 in the south-west corner.
+pub data Cell { column: Coordinate, row: Coordinate }
+
+pub data Wind {
+  from_degrees: Bearing,  // where it blows from on average, clockwise from north
+  speed_m_per_s: WindSpeed,
+  wander_degrees: Swing = 20.0,       // the most that it strays to either side
+  wander_period_s: SwingTime = 60.0,  // about how long it takes to swing there and back
+  stability: Stability = :d,
+}
+
+pub data Leak { name: Name, cell: Cell, rate_g_per_s: Positive, deadline_s: Deadline? = none }
+pub data Site { name: Name, cell: Cell, cost: Cost }
+
+pub data Plant {
+  grid: Grid,
+  wind: Wind,
+  alarm_mg_per_m3: Positive,
+  deadline_s: Deadline,
+  leaks: List<Leak>,
+  sites: List<Site>,
+}
+
+Plant is Json
+
+Stability is Json {
+  a as "A"
+  b as "B"
+  c as "C"
+  d as "D"
+  e as "E"
+  f as "F"
+}
+
+pub data Invalid { message: Text }
+
+fn is_name(text: Str) -> Bool {
+  not text.is_blank() and not text.char_list().any(char => char.is_unsafe_to_print())
+}
+
+pub fn Plant.deadline_of(self, leak: Leak) -> Deadline { leak.deadline_s else @deadline_s }
+
+// Reads a plant from JSON. A misspelled field is refused, so that it can't fall back to a default.
+pub fn parse(source: [u8]) -> Plant {
+  plant = json.decode_strict<Plant>(source, accepts_non_finite: false) catch e {
+    fail Invalid { message: "{e}" }
+  }
+
+  check_places("leak", plant.leaks.map(leak => (leak.name, leak.cell)), plant.grid)
+  check_places("site", plant.sites.map(site => (site.name, site.cell)), plant.grid)
+  check_costs(plant.sites)
+  plant
+}
+
+// The report tells places apart by their names, so no two of a kind may share one.
+fn check_places(kind: Str, places: [(Name, Cell)], grid: Grid) {
+  var names = Set<Text>()
+  for (name, cell) in places {
+    if names.has(name) { fail Invalid { message: "two {kind}s are named \"{name}\"" } }
+    names.add(name)
+    if cell.column >= grid.columns or cell.row >= grid.rows {
+      bounds = "columns 0 to {grid.columns - 1} and rows 0 to {grid.rows - 1}"
+      fail Invalid { message: "{kind} \"{name}\" is outside the grid, which has {bounds}" }
+    }
+  }
+}
+
+// If all of the costs can be added up, so can those of any plan.
+fn check_costs(sites: [Site]) {
+  var total: Money = 0
+  for site in sites {
+    total = total.checked_add(site.cost)
+      else fail Invalid { message: "the sites' costs are too large to add up" }
+  }
+}

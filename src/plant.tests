@@ -1,0 +1,87 @@
+import ./samples { yard_json }
+
+// Returns the message that the sample is refused with, once one part of it is replaced.
+fn refusal(part: Str, replacement: Str) -> Text {
+  expect yard_json.contains(part)
+  _ = parse(yard_json.replace(part, replacement)) catch e { return e.message }
+  "accepted"
+}
+
+test "a plant is read, with defaults for what it leaves out" {
+  yard = parse(yard_json.replace(`, "wander_degrees": 0, "stability": "D"`, ""))
+  expect yard.grid == Grid { columns: 20, rows: 10, cell_m: 2.0 }
+  expect yard.wind == Wind {
+    from_degrees: 270.0,
+    speed_m_per_s: 2.0,
+    wander_degrees: 20.0,
+    wander_period_s: 60.0,
+    stability: :d,
+  }
+
+  expect yard.leaks[0].rate_g_per_s == 10.0
+  expect yard.sites[1] == Site { name: "east", cell: Cell { column: 15, row: 4 }, cost: 1250.50 }
+}
+
+test "a leak's own deadline replaces the plant's" {
+  yard = parse(yard_json)
+  expect yard.deadline_of(yard.leaks[0]) == 30
+  expect yard.deadline_of(Leak { ..yard.leaks[0], deadline_s: 45 }) == 45
+}
+
+test "a number that's out of range is refused, and its field is named" {
+  expect refusal(`"columns": 20`, `"columns": 0`) == `"grid.columns": must be at least 1`
+  expect refusal(`"cell_m": 2`, `"cell_m": 0`) == `"grid.cell_m": must be above 0`
+  expect refusal(`"from_degrees": 270`, `"from_degrees": 361`)
+    == `"wind.from_degrees": must be 0 to 360`
+  expect refusal(`"speed_m_per_s": 2`, `"speed_m_per_s": 0`)
+    == `"wind.speed_m_per_s": must be above 0 and at most 150`
+  expect refusal(`"speed_m_per_s": 2`, `"speed_m_per_s": 151`)
+    == `"wind.speed_m_per_s": must be above 0 and at most 150`
+  expect refusal(`"wander_degrees": 0`, `"wander_degrees": -1`)
+    == `"wind.wander_degrees": must be 0 to 180`
+  expect refusal(`"wander_degrees": 0`, `"wander_period_s": 0.5`)
+    == `"wind.wander_period_s": must be at least 1`
+  expect refusal(`"alarm_mg_per_m3": 100`, `"alarm_mg_per_m3": 1e999`)
+    == `"alarm_mg_per_m3": is out of range`
+  expect refusal(`"deadline_s": 30`, `"deadline_s": 1`)
+    == `"deadline_s": must be at least 2, since the first reading is after 1 s`
+  expect refusal(`"rate_g_per_s": 10`, `"rate_g_per_s": -10`)
+    == `"leaks[0].rate_g_per_s": must be above 0`
+  expect refusal(`"column": 5`, `"column": -1`) == `"leaks[0].cell.column": can't be negative`
+  expect refusal(`"cost": 100`, `"cost": -0.01`) == `"sites[0].cost": can't be negative`
+  expect refusal(`"cost": 100`, `"cost": 0.001`)
+    == `"sites[0].cost": must have at most 2 digits after the point`
+}
+
+test "a misspelled or missing field is refused" {
+  expect refusal(`"wander_degrees"`, `"wander_degree"`)
+    == `"wind": line 3: wander_degree isn't allowed here. Did you mean wander_degrees?`
+  expect refusal(`"deadline_s": 30,`, "") == `"deadline_s": is needed`
+  expect refusal(`"D"`, `"G"`) == `"wind.stability": must be A, B, C, D, E or F`
+}
+
+test "places have to be on the grid" {
+  bounds = "is outside the grid, which has columns 0 to 19 and rows 0 to 9"
+  expect refusal(`"column": 5, "row": 4`, `"column": 19, "row": 9`) == "accepted"
+  expect refusal(`"column": 5, "row": 4`, `"column": 5, "row": 10`) == "leak \"valve\" {bounds}"
+  expect refusal(`"column": 15`, `"column": 20`) == "site \"east\" {bounds}"
+}
+
+test "names have to be printable, and differ within their list" {
+  expect refusal(`"west"`, `"east"`) == `two sites are named "east"`
+  expect refusal(`"west"`, `"valve"`) == "accepted"
+  expect refusal(`"west"`, each(`" "`, `"a\nb"`))
+    == `"sites[0].name": can't be blank or hold control characters`
+}
+
+test "costs that can't be added up are refused" {
+  expect refusal(`"cost": 100`, `"cost": 92233720368547758`)
+    == "the sites' costs are too large to add up"
+}
+
+test "a damaged file is read or refused, and never panics" (position: u16, new_byte: u8?) {
+  var source = copy yard_json.bytes
+  index = Int(position) % source.size
+  if new_byte is some(byte) { source[index] = byte } else { source.truncate(index) }
+  _ = parse(source) catch e { expect not e.message.is_blank() }
+}
