@@ -1,4 +1,5 @@
 // Plants that the tests of several modules share.
+import ./plant { Cell, Grid, Leak, Money, Plant, Site, Wind }
 
 // The wind blows steadily east, so the leak's gas passes `east` and never reaches `west`.
 pub const yard_json = """
@@ -14,3 +15,44 @@ pub const yard_json = """
     ]
   }
   """
+
+pub fn yard() -> Plant {
+  plant.parse(yard_json) catch e { panic("{e.message}") }
+}
+
+pub type Position = Int where 0 <= it <= 5
+pub type Strength = Int where 1 <= it <= 20
+pub type Seconds = Int where 2 <= it <= 12
+pub type Price = Int where 0 <= it <= 9
+pub data SmallLeak { column: Position, row: Position, rate: Strength, deadline: Seconds? }
+pub data SmallSite { column: Position, row: Position, cost: Price }
+
+// A plant to generate. It's crowded, so that plumes often cross several sites.
+pub data SmallPlant { leaks: List<SmallLeak>, sites: List<SmallSite>, from_degrees: u8 }
+
+pub fn SmallPlant.build(self) -> Plant {
+  var leaks = List<Leak>(), sites = List<Site>()
+  for index, leak in @leaks {
+    cell = Cell { column: leak.column, row: leak.row }
+    leaks.push(Leak {
+      name: "L{index}",
+      cell,
+      rate_g_per_s: F64(leak.rate),
+      deadline_s: leak.deadline,
+    })
+  }
+
+  for index, site in @sites {
+    cell = Cell { column: site.column, row: site.row }
+    sites.push(Site { name: "S{index}", cell, cost: Money.units(100 * site.cost) })
+  }
+
+  Plant {
+    grid: Grid { columns: 6, rows: 6, cell_m: 1.5 },
+    wind: Wind { from_degrees: F64(@from_degrees), speed_m_per_s: 1.5, wander_degrees: 50.0 },
+    alarm_mg_per_m3: 40.0,
+    deadline_s: 8,
+    leaks,
+    sites,
+  }
+}

@@ -1,0 +1,77 @@
+import ./plant { Leak, Wind }
+import ./samples { SmallPlant, yard }
+
+const east = Pair { leak: 0, site: 1 }
+
+fn first_run(plant: Plant) -> Run { simulate_runs(plant, 1, 1)[0] }
+
+test "only the downwind site alarms, about when the wind has carried the gas to it" {
+  // It's 20 m away in a wind of 2 m/s, and the gas also spreads a little ahead.
+  expect first_run(yard()).alarms == Map.of_pairs([(east, 10)])
+}
+
+test "rows count north" {
+  var plant = yard()
+  plant.wind.from_degrees = 180.0
+  plant.sites[0].cell = Cell { column: 5, row: 0 }
+  plant.sites[1].cell = Cell { column: 5, row: 9 }
+  expect first_run(plant).alarms.keys() == [east]
+}
+
+test "an alarm at the deadline is too late" {
+  expect first_run(Plant { ..yard(), deadline_s: 11 }).alarms.has(east)
+  expect first_run(Plant { ..yard(), deadline_s: 10 }).alarms.is_empty()
+}
+
+test "each leak has its own deadline and rate, and doesn't add to the others" {
+  valve = yard().leaks[0]
+  weak = Leak { ..valve, rate_g_per_s: 1.0 }
+  leaks: List<Leak> = [Leak { ..valve, deadline_s: 11 }, valve, Leak { ..weak, deadline_s: 99 }]
+  expect first_run(Plant { ..yard(), deadline_s: 5, leaks }).alarms.keys() == [east]
+}
+
+test "the alarm level is in mg/m³" {
+  // The textbook's plume settles at 10,000 mg/s ÷ (π × 2 m/s × 1.675 m × 1.284 m) = 740 mg/m³.
+  expect first_run(Plant { ..yard(), alarm_mg_per_m3: 700.0 }).alarms.has(east)
+  expect first_run(Plant { ..yard(), alarm_mg_per_m3: 780.0 }).alarms.is_empty()
+}
+
+test "a wandering wind makes a site miss some runs" {
+  plant = Plant { ..yard(), wind: Wind { ..yard().wind, wander_degrees: 60.0 }, deadline_s: 15 }
+  runs = simulate_runs(plant, 50, 1)
+  expect 5 < runs.count(run => run.alarms.has(east)) < 45
+  expect simulate_runs(plant, 20, 1) == runs[..20]
+  expect simulate_runs(plant, 50, 2) != runs
+}
+
+test "huge cells and rates set off no false alarm" {
+  var plant = yard()
+  plant.grid.cell_m = F64.max_value()
+  plant.leaks[0].rate_g_per_s = F64.max_value()
+  expect first_run(plant).alarms.is_empty()
+}
+
+test "the alarms are those of one site reading one leak at a time" (small: SmallPlant, seed: u64) {
+  plant = small.build()
+  for number, run in simulate_runs(plant, 2, seed) {
+    var weather = Weather(plant.wind, seed, number)
+    var plumes: List<Plume> = [Plume(plant.wind, weather)]
+    for _ in 0..12 {
+      weather.advance_one_second()
+      plumes.push(Plume(plant.wind, weather))
+    }
+
+    for leak_index, leak in small.leaks {
+      for site_index, site in small.sites {
+        offset = Vector {
+          east: 1.5 * F64(site.column - leak.column),
+          north: 1.5 * F64(site.row - leak.row),
+        }
+
+        in_time = plumes[..leak.deadline else 8]
+        expect run.alarms.get(Pair { leak: leak_index, site: site_index })
+          == in_time.find_where(plume => F64(leak.rate) * plume.concentration_at(offset) >= 40.0)
+      }
+    }
+  }
+}
