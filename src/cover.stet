@@ -1,0 +1,45 @@
+// Greedy weighted set cover. Sites are known by their positions in the list of candidates.
+import ./plant { Cost }
+
+// A site's cost, and the leaks that it covers by itself.
+pub data Candidate { cost: Cost, leaks: Set<Int> }
+
+// Returns sites that together cover every leak that any candidate does, in the order of choosing.
+pub fn choose_sites(candidates: [Candidate]) -> List<Int> {
+  var chosen = List<Int>(), covered = Set<Int>()
+  while best_buy(candidates, covered) is some(site) {
+    chosen.push(site)
+    covered.add_all(candidates[site].leaks)
+  }
+
+  chosen
+}
+
+// What buying a site would add: the number of leaks that aren't covered yet, and its cost.
+data Offer { gain: Size, cost: Cost }
+
+// Compares leaks per cost by cross-multiplying, which is exact and ranks a free site first. Of two
+// equal ratios the larger gain wins, since that takes fewer detectors.
+fn Offer.beats(self, other: Offer) -> Bool {
+  mine = i128(@gain) * i128(other.cost.units)
+  theirs = i128(other.gain) * i128(@cost.units)
+  mine > theirs or (mine == theirs and @gain > other.gain)
+}
+
+fn Candidate.offer(self, covered: Set<Int>) -> Offer {
+  Offer { gain: @leaks.count(leak => not covered.has(leak)), cost: @cost }
+}
+
+// Returns the first site with the best offer, or none if no site would cover another leak.
+fn best_buy(candidates: [Candidate], covered: Set<Int>) -> Int? {
+  var best: Int? = none, best_offer = Offer { gain: 0, cost: 0 }
+  for site, candidate in candidates {
+    offer = candidate.offer(covered)
+    if offer.gain > 0 and (best is none or offer.beats(best_offer)) {
+      best = site
+      best_offer = offer
+    }
+  }
+
+  best
+}
