@@ -5,7 +5,19 @@ import ./plant { Cost }
 pub data Candidate { cost: Cost, leaks: Set<Int> }
 
 // Returns sites that together cover every leak that any candidate does, in the order of choosing.
+// None of them can be left out.
 pub fn choose_sites(candidates: [Candidate]) -> List<Int> {
+  var chosen = choose_greedily(candidates)
+
+  // Later choices can cover all that an earlier one did.
+  while costliest_redundant(candidates, chosen) is some(redundant) {
+    chosen.retain(site => site != redundant)
+  }
+
+  chosen
+}
+
+fn choose_greedily(candidates: [Candidate]) -> List<Int> {
   var chosen = List<Int>(), covered = Set<Int>()
   while best_buy(candidates, covered) is some(site) {
     chosen.push(site)
@@ -42,4 +54,16 @@ fn best_buy(candidates: [Candidate], covered: Set<Int>) -> Int? {
   }
 
   best
+}
+
+// Of two redundant sites that cost the same, this returns the one that was chosen first.
+fn costliest_redundant(candidates: [Candidate], chosen: [Int]) -> Int? {
+  redundant = chosen.filter(site => is_redundant(candidates, chosen, site))
+  redundant.max_by(site => candidates[site].cost)
+}
+
+fn is_redundant(candidates: [Candidate], chosen: [Int], site: Int) -> Bool {
+  candidates[site].leaks.all(leak => {
+    chosen.any(other => other != site and candidates[other].leaks.has(leak))
+  })
 }

@@ -28,3 +28,61 @@ test "nothing is chosen if there's nothing to cover" {
   expect choose_sites([]).is_empty()
   expect choose_sites([site(1, [])]).is_empty()
 }
+
+test "a bargain that later choices make redundant is dropped" {
+  candidates = [site(1, [1, 2]), site(10, [1, 3]), site(10, [2, 4])]
+  expect choose_greedily(candidates) == [0, 1, 2]
+  expect choose_sites(candidates) == [1, 2]
+}
+
+test "of two sites that make each other redundant, only the costlier is dropped" {
+  candidates = [site(1, [1, 2]), site(2, [1, 3]), site(50, [2, 3, 4])]
+  expect choose_greedily(candidates) == [0, 1, 2]
+  expect choose_sites(candidates) == [0, 2]
+}
+
+test "of two such sites that cost the same, the earlier choice is dropped" {
+  expect choose_sites([site(1, [1, 2]), site(1, [1, 3]), site(50, [2, 3, 4])]) == [1, 2]
+}
+
+// In the model, a site is a small price and one bit for each of eight leaks.
+type Price = Int where 0 <= it <= 12
+data ModelSite { price: Price, leaks: u8 }
+
+fn leaks_in(bits: u8) -> List<Int> {
+  List.filled_by(8, leak => leak).filter(leak => ((bits >> leak) & 1) == 1)
+}
+
+fn union_of(sites: [ModelSite], chosen: [Int]) -> u8 {
+  var bits: u8 = 0
+  for index in chosen { bits |= sites[index].leaks }
+  bits
+}
+
+fn model_choice(sites: [ModelSite]) -> List<Int> {
+  var chosen = List<Int>()
+  loop {
+    var ranking = List<(F64, Int, Int)>()
+    for index, candidate in sites {
+      gain = leaks_in(candidate.leaks & ~union_of(sites, chosen)).size
+      if gain > 0 {
+        ranking.push((F64(candidate.price) / F64(gain), -gain, index))
+      }
+    }
+
+    best = ranking.min_by(rank => rank) else break
+    chosen.push(best.2)
+  }
+
+  for index in chosen.sorted_by(position => -sites[position].price) {
+    others = chosen.filter(other => other != index)
+    if union_of(sites, others) == union_of(sites, chosen) { chosen = others }
+  }
+
+  chosen
+}
+
+test "the choice matches a simple model" (sites: List<ModelSite>) {
+  candidates = sites.map(model => site(plant.Money.units(model.price), leaks_in(model.leaks)))
+  expect choose_sites(candidates) == model_choice(sites)
+}
