@@ -1,5 +1,6 @@
 // Plants that the tests of several modules share.
 import ./plant { Cell, Grid, Leak, Money, Plant, Site, Wind }
+import ./simulation { Pair, Run }
 
 // The wind blows steadily east, so the leak's gas passes `east` and never reaches `west`.
 pub const yard_json = """
@@ -55,4 +56,9 @@ pub fn SmallPlant.build(self) -> Plant {
     leaks,
     sites,
   }
+}
+
+// A run in which just these sites alarm, each given as (leak, site, second).
+pub fn run_with(alarms: [(Int, Int, Int)]) -> Run {
+  Run { alarms: Map.of(alarms, ((leak, site, second)) => (Pair { leak, site }, second)) }
 }

@@ -14,6 +14,8 @@ pub data Pair { leak: Int, site: Int }
 // and the entry is the second of the first alarm.
 pub data Run { alarms: Map<Pair, Int> }
 
+pub fn Run.alarm_second(self, leak: Int, site: Int) -> Int? { @alarms.get(Pair { leak, site }) }
+
 // A pair whose site hasn't alarmed yet, and still has time to.
 data Watch { pair: Pair, offset: Vector, rate_g_per_s: F64, deadline_s: Int }
 

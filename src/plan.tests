@@ -1,0 +1,47 @@
+import ./samples { SmallPlant, run_with, yard }
+
+test "a cheap site that misses one run is passed over" {
+  both = run_with([(0, 0, 3), (0, 1, 9)])
+  expect make_plan(yard(), [both, both])
+    == Plan { sites: [0], total_cost: 100, covered: [0], uncatchable: [] }
+  expect make_plan(yard(), [both, run_with([(0, 1, 9)]), both])
+    == Plan { sites: [1], total_cost: 1250.50, covered: [0], uncatchable: [] }
+}
+
+test "a leak that takes different sites in different runs is one that no site can catch" {
+  expect make_plan(yard(), [run_with([(0, 0, 3)]), run_with([(0, 1, 3)])])
+    == Plan { sites: [], total_cost: 0, covered: [], uncatchable: [0] }
+}
+
+test "a plant may have no sites, or no leaks" {
+  expect make_plan(Plant { ..yard(), sites: [] }, [run_with([])])
+    == Plan { sites: [], total_cost: 0, covered: [], uncatchable: [0] }
+  expect make_plan(Plant { ..yard(), leaks: [] }, [run_with([])])
+    == Plan { sites: [], total_cost: 0, covered: [], uncatchable: [] }
+}
+
+test "plans from simulated runs keep the spec's rules" (small: SmallPlant, seed: u64) {
+  plant = small.build()
+  runs = simulation.simulate_runs(plant, 3, seed)
+  plan = make_plan(plant, runs)
+  expect plan == make_plan(plant, simulation.simulate_runs(plant, 3, seed))
+
+  // For each leak, the sites that alarm before its deadline in all three runs.
+  all_sites = List.filled_by(small.sites.size, site => site)
+  catchers = List.filled_by(small.leaks.size, leak => all_sites.filter(site => {
+    deadline = small.leaks[leak].deadline else 8
+    runs.all(run => run.alarm_second(leak, site) is some(second) and second < deadline)
+  }))
+
+  for leak, sites in catchers {
+    expect plan.uncatchable.has(leak) == sites.is_empty()
+    expect plan.covered.has(leak) == sites.any(site => plan.sites.has(site))
+    expect plan.covered.has(leak) != plan.uncatchable.has(leak)
+  }
+
+  for site in plan.sites {
+    expect catchers.any(sites => plan.sites.filter(chosen => sites.has(chosen)) == [site])
+  }
+
+  expect plan.total_cost.units == 100 * plan.sites.sum(site => small.sites[site].cost)
+}
