@@ -1,6 +1,21 @@
 // These tests run the real main on a simulated machine.
-import server/scenarios { CommandResult, run_command }
+import server/scenarios { CommandResult, run_command, start_command }
 import ./samples { yard_json }
+
+const yard_report = """
+  Simulated 100 runs with seed 1.
+
+  Plan: 1 detector, total cost 1,250.50
+    Site  Column  Row      Cost  Catches
+    east      15    4  1,250.50  valve
+
+  Covered leaks: 1 of 1
+    Leak   Deadline  Slowest alarm  At site
+    valve      30 s           10 s  east
+
+  Leaks that no site can catch in every run: 0
+
+  """
 
 fn with_tool(scene: fn()) {
   scenarios.run(main, autostart: false, files: [("yard.json", yard_json)], scene)
@@ -8,7 +23,7 @@ fn with_tool(scene: fn()) {
 
 test "a plant is read from a file or from standard input" with scenarios {
   with_tool(() => {
-    expected = CommandResult { stdout: "leaks: 1, sites: 2\n" }
+    expected = CommandResult { stdout: yard_report }
     expect run_command("yard.json") == expected
     expect run_command("", input: yard_json) == expected
   })
@@ -20,5 +35,40 @@ test "bad input exits with 2, and prints no plan" with scenarios {
       == CommandResult { exit_code: 2, stderr: "leakplan: \"x\": no such file or folder\n" }
     expect run_command("", input: yard_json.replace("west", "east"))
       == CommandResult { exit_code: 2, stderr: "leakplan: two sites are named \"east\"\n" }
+  })
+}
+
+test "a leak that no site can catch is listed, and the exit code is 1" with scenarios {
+  with_tool(() => {
+    result = run_command("--runs 3", input: yard_json.replace("270", "0"))
+    expect result.exit_code == 1 and result.stderr == ""
+    expect result.stdout.ends_with("  valve      30 s     0/3 runs      0/3 runs  none\n")
+  })
+}
+
+test "the same seed prints the same plan, and another seed has other winds" with scenarios {
+  gusty = yard_json.replace(`"wander_degrees": 0`, `"wander_degrees": 90`)
+  with_tool(() => {
+    first = run_command("--seed 5", input: gusty)
+    expect first.stdout.starts_with("Simulated 100 runs with seed 5.\n")
+    expect run_command("--seed 5", input: gusty) == first
+    expect run_command("--seed 6", input: gusty).stdout.lines()[1..] != first.stdout.lines()[1..]
+  })
+}
+
+test "a wrong option exits with 2" with scenarios {
+  with_tool(() => {
+    option = each("--runs 0", "--runs many", "--seed -1", "--budget 5")
+    result = run_command("yard.json {option}")
+    expect result.exit_code == 2 and result.stdout == ""
+    expect result.stderr.contains(option.cut(' ').0)
+  })
+}
+
+test "a report that can't be written exits with 3" with scenarios {
+  with_tool(() => {
+    process = start_command("yard.json")
+    process.close_output()
+    expect process.wait_for_exit(1m) == 3
   })
 }

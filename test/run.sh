@@ -1,6 +1,7 @@
 #!/bin/sh
 # Tests the output and exit codes of the built program, $PROGRAM. It runs in an empty folder.
 set -eu
+examples=$(dirname "$0")/../examples
 
 # Runs a command, saves what it prints in the files out and err, and checks its exit code.
 expect_exit() {
@@ -17,6 +18,9 @@ expect_exit() {
 expect_text() {
   grep -qF -- "$2" "$1" || { echo "expected '$2' in $1, but got: $(cat "$1")"; exit 1; }
 }
+
+expect_exit 1 "$PROGRAM" "$examples/tank_farm.json"
+diff "$examples/tank_farm.txt" out
 
 expect_exit 2 "$PROGRAM" missing
 expect_text err 'no such file or folder'
