@@ -14,6 +14,7 @@ const source_spread_m = 0.5
 // out can only delay an alarm.
 const max_deviations = 5.0
 
+const puffs_per_stretch = 8
 const mg_per_g = 1000.0
 
 // The standard deviations of a puff, along the ground and upward, in meters.
@@ -21,7 +22,19 @@ data Spread { horizontal: F64, vertical: F64 }
 
 data Puff { center: Vector, variance: F64, peak_mg_per_m3: F64 }
 
-pub type Plume { puffs: List<Puff> }
+// A rectangle of ground. The default is empty.
+data Bounds {
+  west: F64 = F64.infinity(),
+  east: F64 = -F64.infinity(),
+  south: F64 = F64.infinity(),
+  north: F64 = -F64.infinity(),
+}
+
+// Neighboring puffs, and the ground that they reach.
+data Stretch { bounds: Bounds, puffs: List<Puff> }
+
+// Most sites are far from most of a plume, so the bounds let a reading skip nearly all its puffs.
+pub type Plume { bounds: Bounds, stretches: List<Stretch> }
 
 // Returns the plume of a leak that began when the weather did.
 //
@@ -39,20 +52,47 @@ pub fn Plume.new(wind: Wind, weather: Weather) -> Plume {
     youngest = oldest
   }
 
-  Plume { puffs }
+  stretches = puffs.chunks(puffs_per_stretch)
+    .map(part => Stretch { bounds: Bounds.around(part), puffs: copy part })
+  Plume { bounds: Bounds.around(puffs), stretches }
 }
 
 // Returns the concentration at ground level, in mg/m³, at this offset from the leak.
 pub fn Plume.concentration_at(self, offset: Vector) -> F64 {
+  if not @bounds.has(offset) { return 0.0 }
+
   var total = 0.0
-  for puff in @puffs {
-    distance_squared = (offset - puff.center).length_squared()
-    if distance_squared < max_deviations * max_deviations * puff.variance {
-      total += puff.peak_mg_per_m3 * (-0.5 * distance_squared / puff.variance).exp()
-    }
+  for stretch in @stretches {
+    if not stretch.bounds.has(offset) { continue }
+    for puff in stretch.puffs { total += puff.concentration_at(offset) }
   }
 
   total
+}
+
+fn Bounds.around(puffs: [Puff]) -> Bounds {
+  var bounds = Bounds {}
+  for puff in puffs {
+    reach = max_deviations * puff.variance.sqrt()
+    bounds = Bounds {
+      west: min(bounds.west, puff.center.east - reach),
+      east: max(bounds.east, puff.center.east + reach),
+      south: min(bounds.south, puff.center.north - reach),
+      north: max(bounds.north, puff.center.north + reach),
+    }
+  }
+
+  bounds
+}
+
+fn Bounds.has(self, point: Vector) -> Bool {
+  @west <= point.east <= @east and @south <= point.north <= @north
+}
+
+fn Puff.concentration_at(self, offset: Vector) -> F64 {
+  distance_squared = (offset - @center).length_squared()
+  if distance_squared >= max_deviations * max_deviations * @variance { return 0.0 }
+  @peak_mg_per_m3 * (-0.5 * distance_squared / @variance).exp()
 }
 
 fn Puff.new(center: Vector, spread: Spread, grams: F64) -> Puff {

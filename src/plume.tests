@@ -50,3 +50,17 @@ test "the slowest and fastest winds give real concentrations" {
   at_leak = plume_after(3600, wind).concentration_at(Vector {})
   expect at_leak > 0.0 and at_leak.is_finite()
 }
+
+test "skipping the puffs that are out of reach changes no reading" {
+  wind = Wind { ..steady, from_degrees: each(0.0, 100.0, 225.0), wander_degrees: each(0.0, 120.0) }
+  plume = plume_after(40, wind)
+  puffs = plume.stretches.flat_map(stretch => stretch.puffs)
+  for east in -60..60 {
+    for north in -60..60 {
+      offset = Vector { east: F64(east), north: F64(north) } * 2.0
+      var total = 0.0
+      for puff in puffs { total += puff.concentration_at(offset) }
+      expect plume.concentration_at(offset) == total
+    }
+  }
+}
