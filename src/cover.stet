@@ -4,13 +4,47 @@ import ./plant { Cost }
 // A site's cost, and the leaks that it covers by itself.
 pub data Candidate { cost: Cost, leaks: Set<Int> }
 
+pub spec fn covers(candidates: [Candidate], site: Int, leak: Int) -> Bool {
+  0 <= site < candidates.size and candidates[site].leaks.has(leak)
+}
+
+// Each chosen site is a candidate, and is chosen once.
+pub spec fn is_selection(candidates: [Candidate], chosen: [Int]) -> Bool {
+  (every site in chosen { 0 <= site < candidates.size })
+    and (every i, a in chosen {
+      every j, b in chosen { i == j or a != b }
+    })
+}
+
+// The chosen sites cover every leak that any candidate does.
+pub spec fn is_complete(candidates: [Candidate], chosen: [Int]) -> Bool {
+  every candidate in candidates {
+    every leak in candidate.leaks {
+      any site in chosen { covers(candidates, site, leak) }
+    }
+  }
+}
+
+// The site covers a leak that no other chosen site does.
+pub spec fn is_needed(candidates: [Candidate], chosen: [Int], site: Int) -> Bool {
+  0 <= site < candidates.size and any leak in candidates[site].leaks {
+    every other in chosen { other == site or not covers(candidates, other, leak) }
+  }
+}
+
 // Returns sites that together cover every leak that any candidate does, in the order of choosing.
 // None of them can be left out.
 pub fn choose_sites(candidates: [Candidate]) -> List<Int> {
+  claim is_selection(candidates, result)
+  claim is_complete(candidates, result)
+  claim every site in result { is_needed(candidates, result, site) }
+
   var chosen = choose_greedily(candidates)
 
   // Later choices can cover all that an earlier one did.
   while costliest_redundant(candidates, chosen) is some(redundant) {
+    invariant is_selection(candidates, chosen), is_complete(candidates, chosen)
+
     chosen.retain(site => site != redundant)
   }
 
@@ -18,8 +52,16 @@ pub fn choose_sites(candidates: [Candidate]) -> List<Int> {
 }
 
 fn choose_greedily(candidates: [Candidate]) -> List<Int> {
+  claim is_selection(candidates, result)
+  claim is_complete(candidates, result)
+
   var chosen = List<Int>(), covered = Set<Int>()
   while best_buy(candidates, covered) is some(site) {
+    invariant is_selection(candidates, chosen)
+    invariant every leak: Int {
+      covered.has(leak) == any each in chosen { covers(candidates, each, leak) }
+    }
+
     chosen.push(site)
     covered.add_all(candidates[site].leaks)
   }
@@ -44,6 +86,14 @@ fn Candidate.offer(self, covered: Set<Int>) -> Offer {
 
 // Returns the first site with the best offer, or none if no site would cover another leak.
 fn best_buy(candidates: [Candidate], covered: Set<Int>) -> Int? {
+  claim if result is some(site) {
+    0 <= site < candidates.size and any leak in candidates[site].leaks { not covered.has(leak) }
+  } else {
+    every candidate in candidates {
+      every leak in candidate.leaks { covered.has(leak) }
+    }
+  }
+
   var best: Int? = none, best_offer = Offer { gain: 0, cost: 0 }
   for site, candidate in candidates {
     offer = candidate.offer(covered)
@@ -58,11 +108,21 @@ fn best_buy(candidates: [Candidate], covered: Set<Int>) -> Int? {
 
 // Of two redundant sites that cost the same, this returns the one that was chosen first.
 fn costliest_redundant(candidates: [Candidate], chosen: [Int]) -> Int? {
+  proved require is_selection(candidates, chosen)
+  claim if result is some(site) {
+    chosen.has(site) and not is_needed(candidates, chosen, site)
+  } else {
+    every site in chosen { is_needed(candidates, chosen, site) }
+  }
+
   redundant = chosen.filter(site => is_redundant(candidates, chosen, site))
   redundant.max_by(site => candidates[site].cost)
 }
 
 fn is_redundant(candidates: [Candidate], chosen: [Int], site: Int) -> Bool {
+  proved require is_selection(candidates, chosen), chosen.has(site)
+  claim result == not is_needed(candidates, chosen, site)
+
   candidates[site].leaks.all(leak => {
     chosen.any(other => other != site and candidates[other].leaks.has(leak))
   })
