@@ -1,7 +1,7 @@
 // Decides, from the simulated runs, which sites to buy and which leaks they cover.
 import ./cover { Candidate }
 import ./plant { Money, Plant }
-import ./simulation { Run }
+import ./simulation { Pair, Run }
 
 // Sites and leaks are known by their positions in the plant's lists.
 pub data Plan {
@@ -11,11 +11,72 @@ pub data Plan {
   uncatchable: List<Int>,  // the leaks that no site catches, chosen or not
 }
 
+spec fn detects(run: Run, site: Int, leak: Int) -> Bool { run.alarms.has(Pair { leak, site }) }
+
+spec fn detects_in_every_run(runs: [Run], site: Int, leak: Int) -> Bool {
+  every run in runs { detects(run, site, leak) }
+}
+
 pub fn make_plan(plant: Plant, runs: [Run]) -> Plan uses nothing {
   require runs.size > 0
 
+  // No leak goes undetected in any run, unless the engineer is told of it.
+  claim every leak in 0..plant.leaks.size {
+    result.uncatchable.has(leak) or every run in runs {
+      any site in result.sites { detects(run, site, leak) }
+    }
+  }
+
+  // A leak is only given up on if no site at all would catch it.
+  claim every leak in 0..plant.leaks.size {
+    result.uncatchable.has(leak)
+      == not any site in 0..plant.sites.size { detects_in_every_run(runs, site, leak) }
+  }
+
+  // A leak is covered exactly when a chosen site detects it in every run.
+  claim every leak in 0..plant.leaks.size {
+    result.covered.has(leak) == any site in result.sites { detects_in_every_run(runs, site, leak) }
+  }
+
+  // Each leak is on exactly one of the two lists.
+  claim every leak in 0..plant.leaks.size {
+    result.covered.has(leak) != result.uncatchable.has(leak)
+  }
+
+  // Removing any chosen site would leave a leak uncovered.
+  claim every site in result.sites {
+    any leak in 0..plant.leaks.size {
+      detects_in_every_run(runs, site, leak) and every other in result.sites {
+        other == site or not detects_in_every_run(runs, other, leak)
+      }
+    }
+  }
+
+  // The total is the cost of the chosen sites, and none is paid for twice.
+  claim every site in result.sites { 0 <= site < plant.sites.size }
+  claim every i, a in result.sites {
+    every j, b in result.sites { i == j or a != b }
+  }
+
+  claim result.total_cost == result.sites.sum(site => plant.sites[site].cost)
+
   candidates = List.filled_by(plant.sites.size, site => candidate_at(plant, runs, site))
   sites = cover.choose_sites(candidates)
+  prove every site in 0..plant.sites.size {
+    every leak: Int {
+      cover.covers(candidates, site, leak)
+        == (0 <= leak < plant.leaks.size and detects_in_every_run(runs, site, leak))
+    }
+  }
+
+  prove every site in sites {
+    any leak in candidates[site].leaks {
+      0 <= leak < plant.leaks.size
+        and detects_in_every_run(runs, site, leak)
+        and every other in sites { other == site or not detects_in_every_run(runs, other, leak) }
+    }
+  }
+
   leaks = List.filled_by(plant.leaks.size, leak => leak)
   Plan {
     sites,
@@ -27,10 +88,17 @@ pub fn make_plan(plant: Plant, runs: [Run]) -> Plan uses nothing {
 
 // A site catches a leak if it alarms before the leak's deadline in every run.
 pub fn catches(runs: [Run], site: Int, leak: Int) -> Bool {
+  claim result == detects_in_every_run(runs, site, leak)
+
   runs.all(run => run.alarm_second(leak, site) is not none)
 }
 
 fn candidate_at(plant: Plant, runs: [Run], site: Int) -> Candidate {
+  claim every leak: Int {
+    result.leaks.has(leak)
+      == (0 <= leak < plant.leaks.size and detects_in_every_run(runs, site, leak))
+  }
+
   var leaks = Set<Int>()
   for leak in 0..plant.leaks.size {
     if catches(runs, site, leak) { leaks.add(leak) }
