@@ -84,6 +84,10 @@ fn Candidate.offer(self, covered: Set<Int>) -> Offer {
   Offer { gain: @leaks.count(leak => not covered.has(leak)), cost: @cost }
 }
 
+spec fn new_leaks(candidate: Candidate, covered: Set<Int>) -> Int {
+  candidate.leaks.count(leak => not covered.has(leak))
+}
+
 // Returns the first site with the best offer, or none if no site would cover another leak.
 fn best_buy(candidates: [Candidate], covered: Set<Int>) -> Int? {
   claim if result is some(site) {
@@ -94,8 +98,29 @@ fn best_buy(candidates: [Candidate], covered: Set<Int>) -> Int? {
     }
   }
 
+  // No site offers more new leaks per cost.
+  claim if result is some(site) {
+    every other in candidates {
+      new_leaks(other, covered) * candidates[site].cost.units
+        <= new_leaks(candidates[site], covered) * other.cost.units
+    }
+  }
+
   var best: Int? = none, best_offer = Offer { gain: 0, cost: 0 }
   for site, candidate in candidates {
+    invariant if best is some(index) {
+      0 <= index < site
+        and best_offer.gain > 0
+        and best_offer.gain == new_leaks(candidates[index], covered)
+        and best_offer.cost == candidates[index].cost
+    } else {
+      every other in candidates[..site] { new_leaks(other, covered) == 0 }
+    }
+
+    invariant every other in candidates[..site] {
+      new_leaks(other, covered) * best_offer.cost.units <= best_offer.gain * other.cost.units
+    }
+
     offer = candidate.offer(covered)
     if offer.gain > 0 and (best is none or offer.beats(best_offer)) {
       best = site
