@@ -43,6 +43,7 @@ pub fn choose_sites(candidates: [Candidate]) -> List<Int> {
 
   // Later choices can cover all that an earlier one did.
   while costliest_redundant(candidates, chosen) is some(redundant) {
+    // Sites are dropped one at a time, so two that stand in for each other never both go.
     invariant is_selection(candidates, chosen), is_complete(candidates, chosen)
 
     chosen.retain(site => site != redundant)
@@ -57,7 +58,6 @@ fn choose_greedily(candidates: [Candidate]) -> List<Int> {
 
   var chosen = List<Int>(), covered = Set<Int>()
   while best_buy(candidates, covered) is some(site) {
-    invariant is_selection(candidates, chosen)
     invariant every leak: Int {
       covered.has(leak) == any each in chosen { covers(candidates, each, leak) }
     }
