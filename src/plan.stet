@@ -94,6 +94,7 @@ pub fn catches(runs: [Run], site: Int, leak: Int) -> Bool {
 }
 
 fn candidate_at(plant: Plant, runs: [Run], site: Int) -> Candidate {
+  claim result.cost == plant.sites[site].cost
   claim every leak: Int {
     result.leaks.has(leak)
       == (0 <= leak < plant.leaks.size and detects_in_every_run(runs, site, leak))
