@@ -15,3 +15,18 @@
 4. A leak is shown as covered exactly when some chosen site detects it in every run.
 5. The total cost is the sum of the chosen sites' costs, and no site is paid for twice.
 6. The same plant, number of runs and seed give the same plan.
+
+## Other rules
+- Detectors take a reading once a second, and alarm on a single reading. An alarm at exactly the
+  deadline is too late.
+- Each leak is simulated alone, from the middle of its cell. All leaks meet the same winds, and more
+  runs with the same seed keep the earlier winds.
+- The grid's edge doesn't stop the gas, which may drift out and come back.
+- Of two sites with the same new leaks per cost, the one with more new leaks is chosen, and then the
+  one that's listed first. A free site comes before any other, if it covers a new leak.
+- After the greedy choice, redundant sites are dropped one at a time, the costliest first, and of
+  equal costs the one that was chosen first. The rest are printed in the order of choosing.
+- If several chosen sites catch a leak, the report names the one whose slowest alarm is soonest.
+- Two leaks can't share a name, and nor can two sites, but any of them may share a cell. A name
+  can't be blank or hold control characters. Either list may be empty.
+- A plant is refused if all its sites' costs together overflow, at about 9 × 10^16.
