@@ -30,3 +30,5 @@
 - Two leaks can't share a name, and nor can two sites, but any of them may share a cell. A name
   can't be blank or hold control characters. Either list may be empty.
 - A plant is refused if all its sites' costs together overflow, at about 9 × 10^16.
+- There's no upper limit on runs, deadlines, leaks or sites. If the runs don't fit in memory, the
+  program says so and exits with 102, and prints no plan.
