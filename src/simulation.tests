@@ -36,6 +36,23 @@ test "the alarm level is in mg/m³" {
   expect first_run(Plant { ..yard(), alarm_mg_per_m3: 780.0 }).alarms.is_empty()
 }
 
+test "a reading of exactly the alarm level sets it off, and the least bit less doesn't" {
+  var weather = Weather(yard().wind, 1, 0)
+  for _ in 0..10 { weather.advance_one_second() }
+  reading = 10.0 * Plume(yard().wind, weather).concentration_at(Vector { east: 20.0 })
+  just_above = reading.nextafter(F64.infinity())
+
+  // The gas is still arriving, so the next second's reading is higher.
+  expect first_run(Plant { ..yard(), alarm_mg_per_m3: reading }).alarms.get(east) == 10
+  expect first_run(Plant { ..yard(), alarm_mg_per_m3: just_above }).alarms.get(east) == 11
+}
+
+test "a site in the leak's own cell alarms at the first reading" {
+  var plant = Plant { ..yard(), deadline_s: 2 }
+  plant.sites[1].cell = plant.leaks[0].cell
+  expect first_run(plant).alarms == Map.of_pairs([(east, 1)])
+}
+
 test "a wandering wind makes a site miss some runs" {
   plant = Plant { ..yard(), wind: Wind { ..yard().wind, wander_degrees: 60.0 }, deadline_s: 15 }
   runs = simulate_runs(plant, 50, 1)
