@@ -31,6 +31,42 @@ test "the direction wanders smoothly, and stays within its swing" (seed: u64, ru
   for second in 1..degrees.size { expect (degrees[second] - degrees[second - 1]).abs() < 5.0 }
 }
 
+// The direction at 50 moments in each of 400 periods.
+fn directions_over_400_periods(wind: Wind, run_number: Int) -> List<F64> {
+  weather = Weather(wind, 1, run_number)
+  List.filled_by(400 * 50, step => weather.from_degrees_at(F64(step) * wind.wander_period_s / 50.0))
+}
+
+test "the wind swings there and back about once in each period" {
+  wind = Wind { ..westerly, wander_period_s: each(1.0, 10.0, 60.0, 900.0) }
+  degrees = directions_over_400_periods(wind, each(0..3))
+  var swings = 0
+  for i in 1..degrees.size {
+    if degrees[i - 1] < 270.0 <= degrees[i] { swings += 1 }
+  }
+
+  expect 300 <= swings <= 500
+}
+
+test "in time the wind uses nearly all of its swing, and averages its bearing" {
+  wind = Wind { ..westerly, wander_degrees: each(5.0, 30.0, 180.0) }
+
+  // One run follows one line through the noise, which may miss its highest peaks.
+  degrees = [0, 1, 2].flat_map(run_number => directions_over_400_periods(wind, run_number))
+  strays = degrees.map(direction => (direction - 270.0) / wind.wander_degrees)
+  expect strays.all(stray => -1.0 <= stray <= 1.0)
+  expect strays.any(stray => stray < -0.9) and strays.any(stray => stray > 0.9)
+  expect (strays.sum() / F64(strays.size)).abs() < 0.05
+}
+
+test "a wandering wind keeps its speed" (seed: u64) {
+  var weather = Weather(Wind { ..westerly, wander_degrees: 180.0 }, seed, 0)
+  for _ in 0..60 {
+    weather.advance_one_second()
+    expect (weather.drift_during_last(1.0).length_squared() - 9.0).abs() < 1e-9
+  }
+}
+
 test "runs start in different winds, on both sides of the average" {
   starts = List.filled_by(200, number => Weather(westerly, 1, number).from_degrees_at(0.0))
   expect starts.count(direction => direction < 260.0) > 20
@@ -41,4 +77,9 @@ test "the seed and the run's number decide the wind" {
   expect directions(7, 3) == directions(7, 3)
   expect directions(7, 3) != directions(8, 3)
   expect directions(7, 3) != directions(7, 4)
+}
+
+test "seeds that are next to each other, or differ in one bit, share no wind" {
+  other_seed: u64 = each(8, 7 + (1 << 32), 7 + (1 << 63))
+  expect directions(7, each(0..3)) != directions(other_seed, each(0..3))
 }
