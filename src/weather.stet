@@ -31,6 +31,18 @@ pub fn Weather.advance_one_second(edit self) {
   @drifts.push(@drifts[@now()] + velocity)
 }
 
+// The weather this many seconds later.
+pub spec fn Weather.after(self, seconds: Int) -> Weather {
+  if seconds <= 0 { self } else { @after(seconds - 1).one_second_later() }
+}
+
+// A claim can't call a method that edits its value, so `after` calls this.
+fn Weather.one_second_later(self) -> Weather {
+  var later = copy self
+  later.advance_one_second()
+  later
+}
+
 // Returns how far the air has moved in the last `age` seconds, which is where gas of that age is,
 // as seen from its leak.
 pub fn Weather.drift_during_last(self, age: F64) -> Vector {
