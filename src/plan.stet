@@ -17,6 +17,13 @@ spec fn detects_in_every_run(runs: [Run], site: Int, leak: Int) -> Bool {
   every run in runs { detects(run, site, leak) }
 }
 
+// Each item is one of the plant's leaks, and they're in the plant's order, so none is there twice.
+spec fn is_list_of_leaks(plant: Plant, leaks: [Int]) -> Bool {
+  every i, leak in leaks {
+    0 <= leak < plant.leaks.size and every earlier in leaks[..i] { earlier < leak }
+  }
+}
+
 pub fn make_plan(plant: Plant, runs: [Run]) -> Plan uses nothing {
   require runs.size > 0
 
@@ -42,6 +49,10 @@ pub fn make_plan(plant: Plant, runs: [Run]) -> Plan uses nothing {
   claim every leak in 0..plant.leaks.size {
     result.covered.has(leak) != result.uncatchable.has(leak)
   }
+
+  // The lists hold nothing else, so the sizes that the report prints are true counts.
+  claim is_list_of_leaks(plant, result.covered), is_list_of_leaks(plant, result.uncatchable)
+  claim result.covered.size + result.uncatchable.size == plant.leaks.size
 
   // Removing any chosen site would leave a leak uncovered.
   claim every site in result.sites {
