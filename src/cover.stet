@@ -32,29 +32,114 @@ pub spec fn is_needed(candidates: [Candidate], chosen: [Int], site: Int) -> Bool
   }
 }
 
+// The number of leaks that the site would add to those that the chosen sites cover.
+spec fn gain_after(candidates: [Candidate], chosen: [Int], site: Int) -> Int {
+  require 0 <= site < candidates.size
+
+  candidates[site].leaks.count(leak => not any each in chosen { covers(candidates, each, leak) })
+}
+
+// A site ranks above another if it has more new leaks per cost, then if it has more new leaks, and
+// then if it's listed first.
+spec fn ranks_first(
+  candidates: [Candidate],
+  site: Int,
+  gain: Int,
+  other: Int,
+  other_gain: Int,
+) -> Bool {
+  require 0 <= site < candidates.size, 0 <= other < candidates.size
+
+  mine = gain * candidates[other].cost.units
+  theirs = other_gain * candidates[site].cost.units
+  mine > theirs
+    or (mine == theirs and (gain > other_gain or (gain == other_gain and site <= other)))
+}
+
+spec fn is_next_pick(candidates: [Candidate], chosen: [Int], site: Int) -> Bool {
+  0 <= site < candidates.size
+    and gain_after(candidates, chosen, site) > 0
+    and every other in 0..candidates.size {
+      ranks_first(
+        candidates,
+        site,
+        gain_after(candidates, chosen, site),
+        other,
+        gain_after(candidates, chosen, other),
+      )
+    }
+}
+
+// Each pick is the best buy after those before it, and they go on until nothing is left to cover.
+spec fn are_greedy_picks(candidates: [Candidate], picks: [Int]) -> Bool {
+  is_complete(candidates, picks)
+    and every i, site in picks { is_next_pick(candidates, picks[..i], site) }
+}
+
+// The site is the costliest that isn't needed, and of equal costs the one that was chosen first.
+spec fn is_next_to_drop(candidates: [Candidate], chosen: [Int], site: Int) -> Bool {
+  if not is_selection(candidates, chosen) or not chosen.has(site) { return false }
+  redundant = chosen.filter(each => not is_needed(candidates, chosen, each))
+  cost = candidates[site].cost
+  (every other in redundant { candidates[other].cost <= cost })
+    and redundant.first_where(other => candidates[other].cost == cost) == site
+}
+
+spec fn without(picks: [Int], drops: [Int]) -> [Int] { picks.filter(site => not drops.has(site)) }
+
+spec fn are_drops_in_turn(candidates: [Candidate], picks: [Int], drops: [Int]) -> Bool {
+  every i, site in drops {
+    is_next_to_drop(candidates, without(picks, drops[..i]), site)
+  }
+}
+
+// The sites are the greedy picks in their order, less those that were then dropped as redundant.
+pub spec fn is_greedy_choice(candidates: [Candidate], sites: [Int]) -> Bool {
+  opaque
+
+  any picks: List<Int> {
+    are_greedy_picks(candidates, picks) and any drops: List<Int> {
+      are_drops_in_turn(candidates, picks, drops) and sites == without(picks, drops)
+    }
+  }
+}
+
 // Returns sites that together cover every leak that any candidate does, in the order of choosing.
 // None of them can be left out.
 pub fn choose_sites(candidates: [Candidate]) -> List<Int> {
   claim is_selection(candidates, result)
   claim is_complete(candidates, result)
   claim every site in result { is_needed(candidates, result, site) }
+  claim is_greedy_choice(candidates, result)
 
   var chosen = choose_greedily(candidates)
+  spec picks = chosen
+  spec var drops = List<Int>()
 
   // Later choices can cover all that an earlier one did.
   while costliest_redundant(candidates, chosen) is some(redundant) {
     // Sites are dropped one at a time, so two that stand in for each other never both go.
     invariant is_selection(candidates, chosen), is_complete(candidates, chosen)
+    invariant chosen == without(picks, drops), are_drops_in_turn(candidates, picks, drops)
+    invariant drops.size + chosen.size <= picks.size,
+      every site in drops { 0 <= site < candidates.size }
 
     chosen.retain(site => site != redundant)
+    proof drop_one_more(picks, drops, redundant)
+    spec drops += [redundant]
   }
 
   chosen
 }
 
+proof fn drop_one_more(picks: [Int], drops: [Int], dropped: Int) {
+  claim without(picks, drops + [dropped]) == without(picks, drops).filter(site => site != dropped)
+}
+
 fn choose_greedily(candidates: [Candidate]) -> List<Int> {
   claim is_selection(candidates, result)
   claim is_complete(candidates, result)
+  claim are_greedy_picks(candidates, result)
 
   var chosen = List<Int>(), covered = Set<Int>()
   while best_buy(candidates, covered) is some(site) {
@@ -62,6 +147,13 @@ fn choose_greedily(candidates: [Candidate]) -> List<Int> {
       covered.has(leak) == any each in chosen { covers(candidates, each, leak) }
     }
 
+    invariant every i, each in chosen { is_next_pick(candidates, chosen[..i], each) }
+
+    prove every other in 0..candidates.size {
+      new_leaks(candidates[other], covered) == gain_after(candidates, chosen, other)
+    }
+
+    prove is_next_pick(candidates, chosen, site)
     chosen.push(site)
     covered.add_all(candidates[site].leaks)
   }
@@ -106,6 +198,19 @@ fn best_buy(candidates: [Candidate], covered: Set<Int>) -> Int? {
     }
   }
 
+  // That holds with the ties broken too.
+  claim if result is some(site) {
+    every other in 0..candidates.size {
+      ranks_first(
+        candidates,
+        site,
+        new_leaks(candidates[site], covered),
+        other,
+        new_leaks(candidates[other], covered),
+      )
+    }
+  }
+
   var best: Int? = none, best_offer = Offer { gain: 0, cost: 0 }
   for site, candidate in candidates {
     invariant if best is some(index) {
@@ -119,6 +224,18 @@ fn best_buy(candidates: [Candidate], covered: Set<Int>) -> Int? {
 
     invariant every other in candidates[..site] {
       new_leaks(other, covered) * best_offer.cost.units <= best_offer.gain * other.cost.units
+    }
+
+    invariant if best is some(index) {
+      every other in 0..site {
+        ranks_first(
+          candidates,
+          index,
+          best_offer.gain,
+          other,
+          new_leaks(candidates[other], covered),
+        )
+      }
     }
 
     offer = candidate.offer(covered)
@@ -140,7 +257,10 @@ fn costliest_redundant(candidates: [Candidate], chosen: [Int]) -> Int? {
     every site in chosen { is_needed(candidates, chosen, site) }
   }
 
+  claim if result is some(site) { is_next_to_drop(candidates, chosen, site) }
+
   redundant = chosen.filter(site => is_redundant(candidates, chosen, site))
+  prove redundant == chosen.filter(each => not is_needed(candidates, chosen, each))
   redundant.max_by(site => candidates[site].cost)
 }
 

@@ -24,6 +24,16 @@ spec fn is_list_of_leaks(plant: Plant, leaks: [Int]) -> Bool {
   }
 }
 
+// There's a candidate for each site, with the site's cost and just the leaks that it catches.
+spec fn are_candidates(plant: Plant, runs: [Run], candidates: [Candidate]) -> Bool {
+  candidates.size == plant.sites.size and every site, candidate in candidates {
+    candidate.cost == plant.sites[site].cost and every leak: Int {
+      candidate.leaks.has(leak)
+        == (0 <= leak < plant.leaks.size and detects_in_every_run(runs, site, leak))
+    }
+  }
+}
+
 pub fn make_plan(plant: Plant, runs: [Run]) -> Plan uses nothing {
   require runs.size > 0
 
@@ -70,6 +80,11 @@ pub fn make_plan(plant: Plant, runs: [Run]) -> Plan uses nothing {
   }
 
   claim result.total_cost == result.sites.sum(site => plant.sites[site].cost)
+
+  // The sites are chosen greedily, by the leaks that they catch and their own costs.
+  claim any offered: List<Candidate> {
+    are_candidates(plant, runs, offered) and cover.is_greedy_choice(offered, result.sites)
+  }
 
   candidates = List.filled_by(plant.sites.size, site => candidate_at(plant, runs, site))
   sites = cover.choose_sites(candidates)
