@@ -65,22 +65,54 @@ fn is_name(text: Str) -> Bool {
 
 pub fn Plant.deadline_of(self, leak: Leak) -> Deadline { leak.deadline_s else @deadline_s }
 
+spec fn is_on_grid(cell: Cell, grid: Grid) -> Bool {
+  0 <= cell.column < grid.columns and 0 <= cell.row < grid.rows
+}
+
+// The rules that no one field's type can state.
+spec fn is_consistent(plant: Plant) -> Bool {
+  plant.leaks.all_distinct(leak => leak.name)
+    and plant.sites.all_distinct(site => site.name)
+    and (every leak in plant.leaks { is_on_grid(leak.cell, plant.grid) })
+    and (every site in plant.sites { is_on_grid(site.cell, plant.grid) })
+    and plant.sites.sum(site => site.cost.units) <= Int.max_value()
+}
+
 // Reads a plant from JSON. A misspelled field is refused, so that it can't fall back to a default.
 pub fn parse(source: [u8]) -> Plant {
+  claim if succeeds { is_consistent(result) }
+
   plant = json.decode_strict<Plant>(source, accepts_non_finite: false) catch e {
     fail Invalid { message: "{e}" }
   }
 
+  check_plant(plant)
+  plant
+}
+
+fn check_plant(plant: Plant) {
+  claim succeeds == is_consistent(plant)
+
   check_places("leak", plant.leaks.map(leak => (leak.name, leak.cell)), plant.grid)
   check_places("site", plant.sites.map(site => (site.name, site.cell)), plant.grid)
   check_costs(plant.sites)
-  plant
 }
 
 // The report tells places apart by their names, so no two of a kind may share one.
 fn check_places(kind: Str, places: [(Name, Cell)], grid: Grid) {
+  claim succeeds
+    == (places.all_distinct(place => place.0)
+      and every place in places { is_on_grid(place.1, grid) })
+
   var names = Set<Text>()
-  for (name, cell) in places {
+  for at, (name, cell) in places {
+    invariant places[..at].all_distinct(place => place.0)
+    invariant every text: Text {
+      names.has(text) == any place in places[..at] { place.0 == text }
+    }
+
+    invariant every place in places[..at] { is_on_grid(place.1, grid) }
+
     if names.has(name) { fail Invalid { message: "two {kind}s are named \"{name}\"" } }
     names.add(name)
     if cell.column >= grid.columns or cell.row >= grid.rows {
@@ -92,8 +124,12 @@ fn check_places(kind: Str, places: [(Name, Cell)], grid: Grid) {
 
 // If all of the costs can be added up, so can those of any plan.
 fn check_costs(sites: [Site]) {
+  claim succeeds == (sites.sum(site => site.cost.units) <= Int.max_value())
+
   var total: Money = 0
-  for site in sites {
+  for at, site in sites {
+    invariant total.units == sites[..at].sum(each => each.cost.units)
+
     total = total.checked_add(site.cost)
       else fail Invalid { message: "the sites' costs are too large to add up" }
   }

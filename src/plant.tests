@@ -53,6 +53,52 @@ test "a number that's out of range is refused, and its field is named" {
     == `"sites[0].cost": must have at most 2 digits after the point`
 }
 
+test "each range includes its ends, and nothing beyond them" {
+  (part, at_end, beyond) = each(
+    (`"from_degrees": 270`, `"from_degrees": 0`, `"from_degrees": -0.01`),
+    (`"from_degrees": 270`, `"from_degrees": 360`, `"from_degrees": 360.01`),
+    (`"speed_m_per_s": 2`, `"speed_m_per_s": 0.001`, `"speed_m_per_s": -0.001`),
+    (`"speed_m_per_s": 2`, `"speed_m_per_s": 150`, `"speed_m_per_s": 150.01`),
+    (`"wander_degrees": 0`, `"wander_degrees": 0`, `"wander_degrees": -0.01`),
+    (`"wander_degrees": 0`, `"wander_degrees": 180`, `"wander_degrees": 180.01`),
+    (`"wander_degrees": 0`, `"wander_period_s": 1`, `"wander_period_s": 0.99`),
+    (`"deadline_s": 30`, `"deadline_s": 2`, `"deadline_s": 2.5`),
+    (
+      `"rate_g_per_s": 10`,
+      `"rate_g_per_s": 10, "deadline_s": 2`,
+      `"rate_g_per_s": 10, "deadline_s": 1`,
+    ),
+    (`"cost": 100`, `"cost": 0`, `"cost": -0.01`),
+    // With the other site's 1,250.50, this is the largest total that there can be.
+    (`"cost": 100`, `"cost": 92233720368546507.57`, `"cost": 92233720368546507.58`),
+  )
+  expect refusal(part, at_end) == "accepted"
+  expect refusal(part, beyond) != "accepted"
+}
+
+test "a grid may be one cell, which leaks and sites share, and either list may be empty" {
+  cell = Cell { column: 0, row: 0 }
+  leaks: List<Leak> = [
+    Leak { name: "a", cell, rate_g_per_s: 1.0 },
+    Leak { name: "b", cell, rate_g_per_s: 1.0 },
+  ]
+  sites: List<Site> = [Site { name: "a", cell, cost: 1 }, Site { name: "b", cell, cost: 1 }]
+  plant = Plant {
+    ..parse(yard_json),
+    grid: Grid { columns: 1, rows: 1, cell_m: 1.0 },
+    leaks: copy leaks[..each(0, 2)],
+    sites: copy sites[..each(0, 2)],
+  }
+
+  expect parse(json.encode(plant)) == plant
+}
+
+test "each stability class is read from its own letter" {
+  stability = each(Stability.all)
+  letter = stability.name.upper_ascii()
+  expect parse(yard_json.replace(`"D"`, "\"{letter}\"")).wind.stability == stability
+}
+
 test "a misspelled or missing field is refused" {
   expect refusal(`"wander_degrees"`, `"wander_degree"`)
     == `"wind": line 3: wander_degree isn't allowed here. Did you mean wander_degrees?`
@@ -70,6 +116,8 @@ test "places have to be on the grid" {
 test "names have to be printable, and differ within their list" {
   expect refusal(`"west"`, `"east"`) == `two sites are named "east"`
   expect refusal(`"west"`, `"valve"`) == "accepted"
+  twin = `{ "name": "valve", "cell": { "column": 0, "row": 0 }, "rate_g_per_s": 1 }`
+  expect refusal(`"leaks": [`, `"leaks": [` + twin + ",") == `two leaks are named "valve"`
   expect refusal(`"west"`, each(`" "`, `"a\nb"`))
     == `"sites[0].name": can't be blank or hold control characters`
 }
