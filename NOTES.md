@@ -26,7 +26,9 @@
   one that's listed first. A free site comes before any other, if it covers a new leak.
 - After the greedy choice, redundant sites are dropped one at a time, the costliest first, and of
   equal costs the one that was chosen first. The rest are printed in the order of choosing.
-- If several chosen sites catch a leak, the report names the one whose slowest alarm is soonest.
+- If several chosen sites catch a leak, the report names the one whose slowest alarm is soonest, and
+  of those the one that was chosen first. Of equally good sites for a leak that none can catch, it
+  names the one that's listed first.
 - Two leaks can't share a name, and nor can two sites, but any of them may share a cell. A name
   can't be blank or hold control characters. Either list may be empty.
 - A plant is refused if all its sites' costs together overflow, at about 9 × 10^16.
