@@ -1,6 +1,7 @@
 // These tests run the real main on a simulated machine.
+import json
 import server/scenarios { CommandResult, run_command, start_command }
-import ./samples { yard_json }
+import ./samples { yard, yard_json }
 
 const yard_report = """
   Simulated 100 runs with seed 1.
@@ -43,6 +44,23 @@ test "a leak that no site can catch is listed, and the exit code is 1" with scen
     result = run_command("--runs 3", input: yard_json.replace("270", "0"))
     expect result.exit_code == 1 and result.stderr == ""
     expect result.stdout.ends_with("  valve      30 s     0/3 runs      0/3 runs  none\n")
+  })
+}
+
+test "one leak that can't be caught makes the exit code 1, though another is covered"
+    with scenarios {
+  downwind = `{ "name": "drain", "cell": { "column": 19, "row": 0 }, "rate_g_per_s": 1 },`
+  with_tool(() => {
+    result =
+      run_command("--runs 3", input: yard_json.replace(`"leaks": [`, `"leaks": [` + downwind))
+    expect result.exit_code == 1 and result.stdout.contains("Covered leaks: 1 of 2\n")
+  })
+}
+
+test "a plant with no leaks needs no detectors, and the exit code is 0" with scenarios {
+  with_tool(() => {
+    result = run_command("--runs 3", input: json.encode(plant.Plant { ..yard(), leaks: [] }))
+    expect result.exit_code == 0 and result.stdout.contains("Plan: 0 detectors, total cost 0.00\n")
   })
 }
 

@@ -22,6 +22,15 @@ expect_text() {
 expect_exit 1 "$PROGRAM" "$examples/tank_farm.json"
 diff "$examples/tank_farm.txt" out
 
+# The runs are shared among the cores, and their number mustn't change the plan.
+expect_exit 1 env STET_CORES=1 "$PROGRAM" "$examples/tank_farm.json"
+diff "$examples/tank_farm.txt" out
+
+# No machine has room for this many runs.
+expect_exit 102 "$PROGRAM" "$examples/tank_farm.json" --runs 9223372036854775807
+expect_text err 'ran out of memory'
+[ ! -s out ]
+
 expect_exit 2 "$PROGRAM" missing
 expect_text err 'no such file or folder'
 
