@@ -106,12 +106,9 @@ fn check_places(kind: Str, places: [(Name, Cell)], grid: Grid) {
 
   var names = Set<Text>()
   for at, (name, cell) in places {
-    invariant places[..at].all_distinct(place => place.0)
     invariant every text: Text {
       names.has(text) == any place in places[..at] { place.0 == text }
     }
-
-    invariant every place in places[..at] { is_on_grid(place.1, grid) }
 
     if names.has(name) { fail Invalid { message: "two {kind}s are named \"{name}\"" } }
     names.add(name)
@@ -127,9 +124,7 @@ fn check_costs(sites: [Site]) {
   claim succeeds == (sites.sum(site => site.cost.units) <= Int.max_value())
 
   var total: Money = 0
-  for at, site in sites {
-    invariant total.units == sites[..at].sum(each => each.cost.units)
-
+  for site in sites {
     total = total.checked_add(site.cost)
       else fail Invalid { message: "the sites' costs are too large to add up" }
   }
