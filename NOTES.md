@@ -15,6 +15,10 @@
 4. A leak is shown as covered exactly when some chosen site detects it in every run.
 5. The total cost is the sum of the chosen sites' costs, and no site is paid for twice.
 6. The same plant, number of runs and seed give the same plan.
+7. A site detects a leak exactly when one of its readings before the deadline is at the alarm level
+   or more.
+8. The plan's sites are the greedy picks by new leaks per cost, less those dropped as redundant.
+9. Each leak is listed once, as covered or as one that no site can catch.
 
 ## Other rules
 - Detectors take a reading once a second, and alarm on a single reading. An alarm at exactly the
@@ -32,5 +36,6 @@
 - Two leaks can't share a name, and nor can two sites, but any of them may share a cell. A name
   can't be blank or hold control characters. Either list may be empty.
 - A plant is refused if all its sites' costs together overflow, at about 9 × 10^16.
-- There's no upper limit on runs, deadlines, leaks or sites. If the runs don't fit in memory, the
-  program says so and exits with 102, and prints no plan.
+- There's no upper limit on runs, deadlines, leaks or sites. If the system refuses the memory for
+  the runs, the program says so and exits with 102, and prints no plan. That's only immediate for an
+  absurd number of runs: with billions, it goes on working while its memory grows.

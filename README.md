@@ -64,16 +64,41 @@ The time grows with leaks × sites × deadline × runs. On four cores, 100 runs 
 take 4 s for 100 leaks and 500 sites, and 72 s and 400 MB for 500 leaks and 2,000 sites.
 
 ## What's proved, and what's tested
-Proved of every plan, for whatever alarms the simulation records:
-- Every recorded alarm came before its leak's deadline.
+The proofs are about runs of the program that finish. They don't rule out a crash, running out of
+memory, or a very long wait.
+
+**Proved of the simulation.** In every run, for every leak and site:
+- An alarm is recorded exactly when a reading, at some whole second before the leak's deadline, is
+  at the alarm level or more. The recorded second is that of the first such reading.
+- A reading is that leak's rate times the model's concentration at the site's place, in that run's
+  wind at that second. The proof stops there: it takes the wind and the concentration from the same
+  code as the simulation does, so whether those are right is only tested.
+
+**Proved of every plan,** for whatever alarms are recorded:
 - In every run, each leak is detected by a chosen site, unless it's on the list of leaks that no
   site can catch. A leak is on that list exactly when no site, chosen or not, catches it.
 - A leak is covered exactly when a chosen site catches it.
+- The lists of covered and uncatchable leaks together hold each leak once, and nothing else.
 - Each chosen site catches a leak that no other chosen site does.
 - The total is the sum of the chosen sites' costs, and no site is chosen twice.
-- At each greedy pick, no site offers more new leaks per cost.
+- The sites are the greedy picks, in their order, less those that were then dropped. Each pick had
+  the most new leaks per cost, and each dropped site was the costliest that was redundant at the
+  time. Ties are broken as NOTES.md says.
 
-Only tested: the wind, the concentrations (within 5% of the textbook's plume, 100 m downwind in a
-steady wind), that the recorded alarms are just those that the concentrations set off, how ties are
-broken and which redundant site goes, reading the plant, printing the plan, and that a seed gives
-the same plan again. The compiler checks that simulating and planning use no clock or other input.
+**Proved of the input.** Once its fields have been read, a plant is accepted exactly when its leaks
+have different names, its sites have different names, all of them are on the grid, and the costs can
+be added up.
+
+**Checked at run time:** each field's range and the form of each name, as they're read, and any
+index or sum that the compiler couldn't show to be safe.
+
+**Only tested:**
+- The wind: its bearing, speed, swing and smoothness, and that it swings there and back about once
+  in each period (to within 25%, over 400 periods).
+- The concentrations. The spread is Briggs's for every class at 100 m, 1 km and 5 km, and a steady
+  plume is within 5% of the textbook's there. In a wandering wind, the middle of a minute-old plume
+  is within 5% of a much finer model's. Nothing is compared with measurements of real gas.
+- Reading the JSON and the options, and passing them to the simulation and the planner.
+- The printed report, which is compared with a simple model, and the exit code.
+- That a seed gives the same plan again, on one core or on all of them. The compiler checks that
+  simulating and planning use no clock or other input.
