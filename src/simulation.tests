@@ -61,6 +61,28 @@ test "a wandering wind makes a site miss some runs" {
   expect simulate_runs(plant, 50, 2) != runs
 }
 
+test "a wind that swings quickly brings no more gas to a site than it does in slow motion" {
+  var quick = Plant { ..yard(), alarm_mg_per_m3: 25.0, deadline_s: 60 }
+  quick.grid = Grid { columns: 21, rows: 10, cell_m: 1.0 }
+  quick.wind = Wind {
+    ..quick.wind,
+    speed_m_per_s: 10.0,
+    wander_degrees: 45.0,
+    wander_period_s: 1.0,
+  }
+
+  quick.leaks[0].cell = Cell { column: 0, row: 0 }
+  quick.sites[1].cell = Cell { column: 20, row: 9 }
+
+  // The same gas takes the same paths 60 times as slowly, and the site gets more readings of it.
+  var slow = Plant { ..quick, deadline_s: 60 * 60 }
+  slow.wind = Wind { ..quick.wind, speed_m_per_s: 10.0 / 60.0, wander_period_s: 60.0 }
+  slow.leaks[0].rate_g_per_s = 10.0 / 60.0
+
+  in_slow_motion = simulate_runs(slow, 20, 1).count(run => run.alarms.has(east))
+  expect 0 < simulate_runs(quick, 20, 1).count(run => run.alarms.has(east)) <= in_slow_motion < 20
+}
+
 test "huge cells and rates set off no false alarm" {
   var plant = yard()
   plant.grid.cell_m = F64.max_value()
