@@ -24,6 +24,29 @@ test "young gas has only moved with the latest wind" {
   expect (weather.drift_during_last(1.5) - expected).length_squared() < 1e-18
 }
 
+type Quarters = Int where 4 <= it <= 480
+type Degrees = Int where 0 <= it <= 180
+
+// The period is in quarters of a second. The model follows the wind in 250 steps a second.
+test "the air goes where the smooth wind carries it, however quickly that swings" (
+  seed: u64,
+  period: Quarters,
+  swing: Degrees,
+) {
+  wind = Wind { ..westerly, wander_degrees: F64(swing), wander_period_s: F64(period) / 4.0 }
+  var weather = Weather(wind, seed, 0)
+  for _ in 0..20 { weather.advance_one_second() }
+
+  // It may be out by 1% of how far the wind blows in a period, or in a minute if that's less.
+  allowed_m = 0.01 * wind.speed_m_per_s * min(wind.wander_period_s, 60.0)
+  var carried = Vector {}
+  for step in 1..=20 * 250 {
+    age = F64(step) / 250.0
+    carried += weather.velocity_at(20.0 - age + 0.5 / 250.0) / 250.0
+    expect (weather.drift_during_last(age) - carried).length_squared() <= allowed_m * allowed_m
+  }
+}
+
 test "the direction wanders smoothly, and stays within its swing" (seed: u64, run_number: u8) {
   degrees = directions(seed, run_number)
   expect degrees.all(direction => 240.0 <= direction <= 300.0)
