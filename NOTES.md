@@ -25,6 +25,7 @@
   deadline is too late.
 - Each leak is simulated alone, from the middle of its cell. All leaks meet the same winds, and more
   runs with the same seed keep the earlier winds.
+- The air moves in straight steps of at most a second, and at least 60 to a wander period.
 - The grid's edge doesn't stop the gas, which may drift out and come back.
 - Of two sites with the same new leaks per cost, the one with more new leaks is chosen, and then the
   one that's listed first. A free site comes before any other, if it covers a new leak.

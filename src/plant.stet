@@ -15,7 +15,7 @@ pub type WindSpeed = F64 where 0.0 < it <= 150.0, "must be above 0 and at most 1
 pub type Bearing = F64 where 0.0 <= it <= 360.0, "must be 0 to 360"
 pub type Swing = F64 where 0.0 <= it <= 180.0, "must be 0 to 180"
 
-// The wind is followed a second at a time, so it can't wander faster than that.
+// The work of following the wind grows as its period shrinks.
 pub type SwingTime = F64 where it >= 1.0 and it.is_finite(), "must be at least 1"
 
 // Pasquill's classes, from A (a sunny day with strong mixing) to F (a still, clear night).

@@ -4,13 +4,19 @@ import extra/perlin
 import ./plant { Wind }
 import ./vector { Vector }
 
+// The air moves in straight steps. With only a few to a period, it would hold each passing
+// direction for too long, and carry gas to places that the wind doesn't.
+const min_steps_per_period = 60.0
+
 pub type Weather {
   wind: Wind,
   noise: perlin.Noise,
   // Noise is 0 at its origin, so each run starts somewhere else. Otherwise every leak would begin
   // in exactly the average wind.
   start: (F64, F64),
-  // How far the air had moved at each whole second so far.
+  steps_per_second: Int,
+  seconds: Int,
+  // How far the air had moved at the start, and after each step so far.
   drifts: List<Vector>,
 }
 
@@ -20,15 +26,25 @@ pub fn Weather.new(wind: Wind, seed: u64, run_number: Int) -> Weather {
   var rng = random.stream(seed, run_number)
   noise = perlin.Noise { grid_spacing: 1.0, seed: rng.next(), octaves: 2 }
   start = (1000.0 * rng.float(), 1000.0 * rng.float())
-  Weather { wind, noise, start, drifts: [Vector {}] }
+  steps_per_second = (min_steps_per_period / wind.wander_period_s).ceil().to_int()
+    else panic("a period is at least 1 s")
+  Weather { wind, noise, start, steps_per_second, seconds: 0, drifts: [Vector {}] }
 }
 
 // The number of seconds that have been simulated.
-pub fn Weather.now(self) -> Int { @drifts.size - 1 }
+pub fn Weather.now(self) -> Int { @seconds }
 
 pub fn Weather.advance_one_second(edit self) {
-  velocity = @velocity_at(F64(@now()) + 0.5)
-  @drifts.push(@drifts[@now()] + velocity)
+  claim @now() == old @now() + 1
+
+  step_s = 1.0 / F64(@steps_per_second)
+  for _ in 0..@steps_per_second {
+    steps = @drifts.size - 1
+    velocity = @velocity_at((F64(steps) + 0.5) * step_s)
+    @drifts.push(@drifts[steps] + velocity * step_s)
+  }
+
+  @seconds += 1
 }
 
 // The weather this many seconds later.
@@ -48,11 +64,12 @@ fn Weather.one_second_later(self) -> Weather {
 pub fn Weather.drift_during_last(self, age: F64) -> Vector {
   require 0.0 <= age <= F64(@now())
 
-  time = F64(@now()) - age
-  second = time.floor().to_int() else panic("the time is between 0 and now")
-  before = @drifts[second]
-  after = @drifts[min(second + 1, @now())]
-  @drifts[@now()] - (before + (after - before) * (time - F64(second)))
+  steps_then = (F64(@now()) - age) * F64(@steps_per_second)
+  step = steps_then.floor().to_int() else panic("the time is between 0 and now")
+  last_step = @drifts.size - 1
+  before = @drifts[step]
+  after = @drifts[min(step + 1, last_step)]
+  @drifts[last_step] - (before + (after - before) * (steps_then - F64(step)))
 }
 
 fn Weather.from_degrees_at(self, time: F64) -> F64 {
