@@ -122,6 +122,17 @@ test "names have to be printable, and differ within their list" {
     == `"sites[0].name": can't be blank or hold control characters`
 }
 
+test "a space at the end doesn't make another name" {
+  twin = `{ "name": "valve ", "cell": { "column": 19, "row": 0 }, "rate_g_per_s": 1 }`
+  expect refusal(`"leaks": [`, `"leaks": [` + twin + ",") == `two leaks are named "valve"`
+  expect refusal(`"west"`, `"east "`) == `two sites are named "east"`
+}
+
+test "a name with nothing to see is blank" {
+  expect refusal(`"west"`, `"\u00ad"`)
+    == `"sites[0].name": can't be blank or hold control characters`
+}
+
 test "costs that can't be added up are refused" {
   expect refusal(`"cost": 100`, `"cost": 92233720368547758`)
     == "the sites' costs are too large to add up"
