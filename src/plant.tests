@@ -1,3 +1,4 @@
+import unicode
 import ./samples { yard_json }
 
 // Returns the message that the sample is refused with, once one part of it is replaced.
@@ -131,6 +132,76 @@ test "a space at the end doesn't make another name" {
 test "a name with nothing to see is blank" {
   expect refusal(`"west"`, `"\u00ad"`)
     == `"sites[0].name": can't be blank or hold control characters`
+}
+
+// Every character that has this Unicode property.
+fn chars_with(property: Str) -> List<Char> {
+  ranges = unicode.property_ranges(property) else panic("Unicode has this property")
+  var chars = List<Char>()
+  for at in 0..ranges.size by 2 {
+    for code in ranges[at]..=ranges[at + 1] { chars.push(Char.of(u32(code)) else continue) }
+  }
+
+  chars
+}
+
+// A name that holds a control character is refused by itself.
+const spaces = chars_with("White_Space").filter(char => not char.is_unsafe_to_print())
+
+const invisibles =
+  chars_with("Default_Ignorable_Code_Point").filter(char => not char.is_unsafe_to_print())
+
+// A change that a reader of the report wouldn't notice. Each number picks a character or a place.
+type Disguise =
+  | space_before(u8)
+  | space_after(u8)
+  | other_space(u8)
+  | hidden(u16, u8)
+  | split_accents
+
+type Disguises = List<Disguise> where it.size <= 6
+
+fn disguised(name: Str, disguises: [Disguise]) -> Text {
+  var text = "{name}"
+  for disguise in disguises {
+    text = match disguise {
+      :space_before(pick) => "{spaces[Int(pick) % spaces.size]}{text}"
+      :space_after(pick) => "{text}{spaces[Int(pick) % spaces.size]}"
+      :other_space(pick) => text.replace(" ", "{spaces[Int(pick) % spaces.size]}")
+      :split_accents => unicode.nfd(text)
+      :hidden(pick, place) => {
+        var chars = text.char_list()
+        chars.insert(Int(place) % (chars.size + 1), invisibles[Int(pick) % invisibles.size])
+        Text.from_chars(chars)
+      }
+    }
+  }
+
+  text
+}
+
+// Returns true if the sample is accepted with leaks, or else sites, of these names.
+fn accepts_names(are_leaks: Bool, names: [Text]) -> Bool {
+  rest = if are_leaks { `"rate_g_per_s": 1` } else { `"cost": 1` }
+  list = if are_leaks { `"leaks": [` } else { `"sites": [` }
+  places = names.map(name => {
+    "\{ \"name\": {json.encode(name)}, \"cell\": \{ \"column\": 0, \"row\": 0 }, {rest} },"
+  })
+
+  refusal(list, list + places.join("")) == "accepted"
+}
+
+test "names are accepted exactly when they show something, and show different things" (
+  first: Disguises,
+  second: Disguises,
+) {
+  are_leaks = each(true, false)
+  expect not accepts_names(are_leaks, [disguised("", first)])
+
+  name = "café 2"
+  other = each(name, "cafe 2", "Café 2", "café2", "café ²", "café 2 b")
+  names = [disguised(name, first), disguised(other, second)]
+  expect accepts_names(are_leaks, names) == (other != name)
 }
 
 test "costs that can't be added up are refused" {
