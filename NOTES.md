@@ -36,6 +36,8 @@
   names the one that's listed first.
 - Two leaks can't share a name, and nor can two sites, but any of them may share a cell. A name
   can't be blank or hold control characters. Either list may be empty.
+- Names are the same if they differ only in spaces at their ends, in the kind or number of spaces
+  between words, in invisible characters, or in how an accent is encoded. Case counts.
 - A plant is refused if all its sites' costs together overflow, at about 9 × 10^16.
 - There's no upper limit on runs, deadlines, leaks or sites. If the system refuses the memory for
   the runs, the program says so and exits with 102, and prints no plan. That's only immediate for an

@@ -1,5 +1,6 @@
 // The engineer's description of a plant, and how it's read from JSON.
 import json { Json }
+import unicode
 
 pub type Money = Decimal(2)
 pub type Cost = Money where it >= 0, "can't be negative"
@@ -60,7 +61,14 @@ Stability is Json {
 pub data Invalid { message: Text }
 
 fn is_name(text: Str) -> Bool {
-  not text.is_blank() and not text.char_list().any(char => char.is_unsafe_to_print())
+  not as_seen(text).is_empty() and not text.char_list().any(char => char.is_unsafe_to_print())
+}
+
+// What a reader sees of a name: its words, with no invisible characters, and with each accented
+// letter encoded in one way.
+fn as_seen(name: Str) -> Text {
+  visible = Text.from_chars(name.char_list().filter(char => not unicode.is_default_ignorable(char)))
+  unicode.nfc(unicode.words(visible).join(" "))
 }
 
 pub fn Plant.deadline_of(self, leak: Leak) -> Deadline { leak.deadline_s else @deadline_s }
@@ -71,8 +79,8 @@ spec fn is_on_grid(cell: Cell, grid: Grid) -> Bool {
 
 // The rules that no one field's type can state.
 spec fn is_consistent(plant: Plant) -> Bool {
-  plant.leaks.all_distinct(leak => leak.name)
-    and plant.sites.all_distinct(site => site.name)
+  plant.leaks.all_distinct(leak => as_seen(leak.name))
+    and plant.sites.all_distinct(site => as_seen(site.name))
     and (every leak in plant.leaks { is_on_grid(leak.cell, plant.grid) })
     and (every site in plant.sites { is_on_grid(site.cell, plant.grid) })
     and plant.sites.sum(site => site.cost.units) <= Int.max_value()
@@ -93,13 +101,13 @@ pub fn parse(source: [u8]) -> Plant {
 fn check_plant(plant: Plant) {
   claim succeeds == is_consistent(plant)
 
-  check_places("leak", plant.leaks.map(leak => (leak.name, leak.cell)), plant.grid)
-  check_places("site", plant.sites.map(site => (site.name, site.cell)), plant.grid)
+  check_places("leak", plant.leaks.map(leak => (as_seen(leak.name), leak.cell)), plant.grid)
+  check_places("site", plant.sites.map(site => (as_seen(site.name), site.cell)), plant.grid)
   check_costs(plant.sites)
 }
 
 // The report tells places apart by their names, so no two of a kind may share one.
-fn check_places(kind: Str, places: [(Name, Cell)], grid: Grid) {
+fn check_places(kind: Str, places: [(Text, Cell)], grid: Grid) {
   claim succeeds
     == (places.all_distinct(place => place.0)
       and every place in places { is_on_grid(place.1, grid) })

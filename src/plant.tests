@@ -1,4 +1,3 @@
-import unicode
 import ./samples { yard_json }
 
 // Returns the message that the sample is refused with, once one part of it is replaced.
