@@ -5,7 +5,20 @@
   site detects it in every run". This is read as one and the same site in all of the runs. So a
   leak that one site catches when the wind veers, and another when it backs, is listed as one that
   no site can catch, and nothing is bought for it. The other reading would cover more leaks, with
-  more detectors.
+  more detectors. In the example, the sample tap goes unwatched, though the north gate and the east
+  fence together detect it in all 100 runs, for 1,250. In one plant of 100 leaks, with 45° of wander
+  and 60 s, 82 were given up on, and the sites together detected 71 of those in every run.
+- **Should the report say how sure "covered" is?** It means the simulated winds alone, so the plan
+  depends on the seed and the number of runs. The example costs 3,050 with seed 1 and 2,150 with
+  seeds 2 to 5, and seed 1's plan misses tank B in 53 of 10,000 other winds. The plan could be tried
+  on fresh winds, and the result printed.
+- **Is one average wind direction enough?** A plant has just one. If the example's wind turns from
+  west to east, its plan catches nothing. Runs could draw their bearings from a wind rose.
+- **Should a detector in a leak's own cell count as being at the leak?** It does, so it alarms at
+  the first reading even if the cell is 50 m wide. It could be refused, or put at the cell's edge.
+- **Should doubtful input be refused, or get a warning?** None of these does today: a wind below
+  1 m/s, where the formulas are poor; so many runs or so long a deadline that the work takes hours;
+  and names that differ only by letters that look alike, such as a Latin and a Cyrillic A.
 
 ## Rules that must always hold
 1. In every simulated run, each leak is detected before its deadline by a chosen site, unless it's
@@ -23,8 +36,9 @@
 ## Other rules
 - Detectors take a reading once a second, and alarm on a single reading. An alarm at exactly the
   deadline is too late.
-- Each leak is simulated alone, from the middle of its cell. All leaks meet the same winds, and more
-  runs with the same seed keep the earlier winds.
+- Each leak is simulated alone. All leaks meet the same winds, and more runs with the same seed keep
+  the earlier winds.
+- A puff of gas ends five standard deviations from its center, which can't cause a false alarm.
 - The air moves in straight steps of at most a second, and at least 60 to a wander period.
 - The grid's edge doesn't stop the gas, which may drift out and come back.
 - Of two sites with the same new leaks per cost, the one with more new leaks is chosen, and then the

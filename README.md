@@ -53,6 +53,7 @@ refused.
 | `sites` | Each has a `name`, a `cell` and a `cost`, which is 0 or more with up to two decimals |
 
 A `cell` has a `column`, counted east, and a `row`, counted north, from 0 in the south-west corner.
+Leaks and detectors are at the middle of their cells.
 
 ## The model and its limits
 The gas is a trail of Gaussian puffs that spread by Briggs's open-country formulas. The ground is
@@ -61,7 +62,8 @@ The formulas are poor in winds below about 1 m/s. A plan holds for the winds tha
 which all wander around one average direction. Greedy choice doesn't always find the cheapest plan.
 
 The time grows with leaks × sites × deadline × runs. On four cores, 100 runs with a 120 s deadline
-take 4 s for 100 leaks and 500 sites, and 72 s and 400 MB for 500 leaks and 2,000 sites.
+take 4 s for 100 leaks and 500 sites, and 72 s and 400 MB for 500 leaks and 2,000 sites. The
+memory grows with the number of alarms, and was 1.3 GB at that size with large leaks close together.
 
 ## What's proved, and what's tested
 The proofs are about runs of the program that finish. They don't rule out a crash, running out of
@@ -85,16 +87,17 @@ memory, or a very long wait.
   the most new leaks per cost, and each dropped site was the costliest that was redundant at the
   time. Ties are broken as NOTES.md says.
 
-**Proved of the input.** Once its fields have been read, a plant is accepted exactly when its leaks
-have different names, its sites have different names, all of them are on the grid, and the costs can
-be added up.
+**Proved of the input.** In an accepted plant, the leaks have different names, the sites have
+different names, all of them are on the grid, and the costs can be added up. The checks for those
+refuse nothing else. Which spellings count as the same name is only tested.
 
 **Checked at run time:** each field's range and the form of each name, as they're read, and any
 index or sum that the compiler couldn't show to be safe.
 
 **Only tested:**
 - The wind: its bearing, speed, swing and smoothness, and that it swings there and back about once
-  in each period (to within 25%, over 400 periods).
+  in each period (to within 25%, over 400 periods). The air follows that wind to within 1% of the
+  distance that it blows in a period, or in a minute if that's less.
 - The concentrations. The spread is Briggs's for every class at 100 m, 1 km and 5 km, and a steady
   plume is within 5% of the textbook's there. In a wandering wind, the middle of a minute-old plume
   is within 5% of a much finer model's. Nothing is compared with measurements of real gas.
