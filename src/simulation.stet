@@ -113,6 +113,7 @@ fn simulate_run(plant: Plant, take weather: Weather) -> Run {
   spec start = weather
   var alarms = Map<Pair, Int>(), watches = watch_every_pair(plant)
   while not watches.is_empty() {
+    // The loop's weather is the one that the claims speak of.
     invariant weather.now() >= 0, identical(weather, start.after(weather.now()))
     invariant is_recorded_until(plant, start, alarms, weather.now())
     invariant every watch in watches {
@@ -134,8 +135,6 @@ fn simulate_run(plant: Plant, take weather: Weather) -> Run {
     prove every watch in watches {
       has_gas_in_time(plant, start, watch.pair, second)
         == (second < watch.deadline_s and watch.is_set_off(plume, plant.alarm_mg_per_m3))
-    } by {
-      unfold has_gas_in_time(plant, start, watch.pair, second)
     }
 
     take_readings(edit watches, edit alarms, plume, second, plant.alarm_mg_per_m3)
