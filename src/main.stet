@@ -42,7 +42,7 @@ fn main() -> u8 {
     }
   }
 
-  runs = simulation.simulate_runs(described, options.runs, options.seed)
+  runs = simulation.simulate_runs(described, described.wind, options.runs, options.seed)
   chosen = plan.make_plan(described, runs)
   io.write_stdout(report.render(described, runs, options.seed, chosen)) catch e {
     return report_error(output_lost, "the output is incomplete: {e}")

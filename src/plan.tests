@@ -22,9 +22,9 @@ test "a plant may have no sites, or no leaks" {
 
 test "plans from simulated runs keep the spec's rules" (small: SmallPlant, seed: u64) {
   plant = small.build()
-  runs = simulation.simulate_runs(plant, 3, seed)
+  runs = simulation.simulate_runs(plant, small.wind(), 3, seed)
   plan = make_plan(plant, runs)
-  expect plan == make_plan(plant, simulation.simulate_runs(plant, 3, seed))
+  expect plan == make_plan(plant, simulation.simulate_runs(plant, small.wind(), 3, seed))
 
   // For each leak, the sites that alarm before its deadline in all three runs.
   all_sites = List.filled_by(small.sites.size, site => site)

@@ -17,6 +17,8 @@ pub const yard_json = """
   }
   """
 
+pub const yard_wind = Wind { from_degrees: 270.0, speed_m_per_s: 2.0, wander_degrees: 0.0 }
+
 pub fn yard() -> Plant {
   plant.parse(yard_json) catch e { panic("{e.message}") }
 }
@@ -30,6 +32,10 @@ pub data SmallSite { column: Position, row: Position, cost: Price }
 
 // A plant to generate. It's crowded, so that plumes often cross several sites.
 pub data SmallPlant { leaks: List<SmallLeak>, sites: List<SmallSite>, from_degrees: u8 }
+
+pub fn SmallPlant.wind(self) -> Wind {
+  Wind { from_degrees: F64(@from_degrees), speed_m_per_s: 1.5, wander_degrees: 50.0 }
+}
 
 pub fn SmallPlant.build(self) -> Plant {
   var leaks = List<Leak>(), sites = List<Site>()
@@ -50,7 +56,7 @@ pub fn SmallPlant.build(self) -> Plant {
 
   Plant {
     grid: Grid { columns: 6, rows: 6, cell_m: 1.5 },
-    wind: Wind { from_degrees: F64(@from_degrees), speed_m_per_s: 1.5, wander_degrees: 50.0 },
+    wind: @wind(),
     alarm_mg_per_m3: 40.0,
     deadline_s: 8,
     leaks,

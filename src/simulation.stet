@@ -1,6 +1,6 @@
 // Releases every leak under many winds, and records which sites alarm in time.
 import parallel
-import ./plant { Cell, Grid, Plant }
+import ./plant { Cell, Grid, Plant, Wind }
 import ./plume { Plume }
 import ./vector { Vector }
 import ./weather { Weather }
@@ -40,23 +40,29 @@ spec fn offset_of(plant: Plant, pair: Pair) -> Vector {
 
 // At this second the site takes a reading, the leak's deadline hasn't come, and the leak's gas is
 // at the alarm level or above it. The leak began in the weather `start`.
-spec fn has_gas_in_time(plant: Plant, start: Weather, pair: Pair, second: Int) -> Bool {
+spec fn has_gas_in_time(plant: Plant, wind: Wind, start: Weather, pair: Pair, second: Int) -> Bool {
   opaque
 
   if not is_in_plant(plant, pair) { return false }
   if second < 1 or not is_before_deadline(plant, pair.leak, second) { return false }
-  per_gram = Plume(plant.wind, start.after(second)).concentration_at(offset_of(plant, pair))
+  per_gram = Plume(wind, start.after(second)).concentration_at(offset_of(plant, pair))
   plant.leaks[pair.leak].rate_g_per_s * per_gram >= plant.alarm_mg_per_m3
 }
 
 // The alarms are a true record of the readings so far.
-spec fn is_recorded_until(plant: Plant, start: Weather, alarms: Map<Pair, Int>, now: Int) -> Bool {
+spec fn is_recorded_until(
+  plant: Plant,
+  wind: Wind,
+  start: Weather,
+  alarms: Map<Pair, Int>,
+  now: Int,
+) -> Bool {
   (every pair, second in alarms {
-    second <= now and has_gas_in_time(plant, start, pair, second)
+    second <= now and has_gas_in_time(plant, wind, start, pair, second)
   })
     and every pair: Pair {
       every second in 1..now + 1 {
-        if has_gas_in_time(plant, start, pair, second) {
+        if has_gas_in_time(plant, wind, start, pair, second) {
           alarms.get(pair) is some(first) and first <= second
         }
       }
@@ -70,7 +76,8 @@ spec fn is_true_to_plant(plant: Plant, watch: Watch) -> Bool {
     and watch.deadline_s == (plant.leaks[watch.pair.leak].deadline_s else plant.deadline_s)
 }
 
-pub fn simulate_runs(plant: Plant, count: RunCount, seed: u64) -> List<Run> uses nothing {
+pub fn simulate_runs(plant: Plant, wind: Wind, count: RunCount, seed: u64) -> List<Run>
+    uses nothing {
   claim result.size == count
   claim every run in result {
     every pair, second in run.alarms { is_before_deadline(plant, pair.leak, second) }
@@ -79,7 +86,7 @@ pub fn simulate_runs(plant: Plant, count: RunCount, seed: u64) -> List<Run> uses
   // No alarm is recorded without the gas to set it off.
   claim every number, run in result {
     every pair, second in run.alarms {
-      has_gas_in_time(plant, Weather(plant.wind, seed, number), pair, second)
+      has_gas_in_time(plant, wind, Weather(wind, seed, number), pair, second)
     }
   }
 
@@ -87,24 +94,27 @@ pub fn simulate_runs(plant: Plant, count: RunCount, seed: u64) -> List<Run> uses
   claim every number, run in result {
     every pair: Pair {
       every second: Int {
-        if has_gas_in_time(plant, Weather(plant.wind, seed, number), pair, second) {
+        if has_gas_in_time(plant, wind, Weather(wind, seed, number), pair, second) {
           run.alarms.get(pair) is some(first) and first <= second
         }
       }
     }
   }
 
-  parallel.filled_by(count, number => simulate_run(plant, Weather(plant.wind, seed, number)))
+  parallel.filled_by(count, number => simulate_run(plant, wind, Weather(wind, seed, number)))
 }
 
 // Each leak is simulated as if it were the only one. Detectors take a reading once a second.
-fn simulate_run(plant: Plant, take weather: Weather) -> Run {
+fn simulate_run(plant: Plant, wind: Wind, take weather: Weather) -> Run {
   proved require weather.now() == 0
   claim every pair, second in result.alarms { is_before_deadline(plant, pair.leak, second) }
-  claim every pair, second in result.alarms { has_gas_in_time(plant, old weather, pair, second) }
+  claim every pair, second in result.alarms {
+    has_gas_in_time(plant, wind, old weather, pair, second)
+  }
+
   claim every pair: Pair {
     every second: Int {
-      if has_gas_in_time(plant, old weather, pair, second) {
+      if has_gas_in_time(plant, wind, old weather, pair, second) {
         result.alarms.get(pair) is some(first) and first <= second
       }
     }
@@ -115,7 +125,7 @@ fn simulate_run(plant: Plant, take weather: Weather) -> Run {
   while not watches.is_empty() {
     // The loop's weather is the one that the claims speak of.
     invariant weather.now() >= 0, identical(weather, start.after(weather.now()))
-    invariant is_recorded_until(plant, start, alarms, weather.now())
+    invariant is_recorded_until(plant, wind, start, alarms, weather.now())
     invariant every watch in watches {
       is_true_to_plant(plant, watch) and not alarms.has(watch.pair)
     }
@@ -131,9 +141,9 @@ fn simulate_run(plant: Plant, take weather: Weather) -> Run {
     weather.advance_one_second()
     second = weather.now()
     prove identical(weather, start.after(second))
-    plume = Plume(plant.wind, weather)
+    plume = Plume(wind, weather)
     prove every watch in watches {
-      has_gas_in_time(plant, start, watch.pair, second)
+      has_gas_in_time(plant, wind, start, watch.pair, second)
         == (second < watch.deadline_s and watch.is_set_off(plume, plant.alarm_mg_per_m3))
     }
 
