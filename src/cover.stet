@@ -1,11 +1,22 @@
-// Greedy weighted set cover. Sites are known by their positions in the list of candidates.
+// Greedy weighted set cover. Sites are known by their positions in the list of candidates, and the
+// targets that they cover by their positions in the list of weights.
 import ./plant { Cost }
 
-// A site's cost, and the leaks that it covers by itself.
-pub data Candidate { cost: Cost, leaks: Set<Int> }
+// How much covering a target is worth.
+pub type Weight = Int where it >= 1
 
-pub spec fn covers(candidates: [Candidate], site: Int, leak: Int) -> Bool {
-  0 <= site < candidates.size and candidates[site].leaks.has(leak)
+// A site's cost, and the targets that it covers by itself.
+pub data Candidate { cost: Cost, targets: Set<Int> }
+
+pub spec fn covers(candidates: [Candidate], site: Int, target: Int) -> Bool {
+  0 <= site < candidates.size and candidates[site].targets.has(target)
+}
+
+// Each target has a weight.
+pub spec fn are_weighed(candidates: [Candidate], weights: [Weight]) -> Bool {
+  every candidate in candidates {
+    every target in candidate.targets { 0 <= target < weights.size }
+  }
 }
 
 // Each chosen site is a candidate, and is chosen once.
@@ -16,31 +27,36 @@ pub spec fn is_selection(candidates: [Candidate], chosen: [Int]) -> Bool {
     })
 }
 
-// The chosen sites cover every leak that any candidate does.
+// The chosen sites cover every target that any candidate does.
 pub spec fn is_complete(candidates: [Candidate], chosen: [Int]) -> Bool {
   every candidate in candidates {
-    every leak in candidate.leaks {
-      any site in chosen { covers(candidates, site, leak) }
+    every target in candidate.targets {
+      any site in chosen { covers(candidates, site, target) }
     }
   }
 }
 
-// The site covers a leak that no other chosen site does.
+// The site covers a target that no other chosen site does.
 pub spec fn is_needed(candidates: [Candidate], chosen: [Int], site: Int) -> Bool {
-  0 <= site < candidates.size and any leak in candidates[site].leaks {
-    every other in chosen { other == site or not covers(candidates, other, leak) }
+  0 <= site < candidates.size and any target in candidates[site].targets {
+    every other in chosen { other == site or not covers(candidates, other, target) }
   }
 }
 
-// The number of leaks that the site would add to those that the chosen sites cover.
-spec fn gain_after(candidates: [Candidate], chosen: [Int], site: Int) -> Int {
+spec fn weight_of(weights: [Weight], target: Int) -> Int { weights.get(target) else 0 }
+
+// The weight of the targets that the site would add to those that the chosen sites cover.
+spec fn gain_after(candidates: [Candidate], weights: [Weight], chosen: [Int], site: Int) -> Int {
   require 0 <= site < candidates.size
 
-  candidates[site].leaks.count(leak => not any each in chosen { covers(candidates, each, leak) })
+  candidates[site].targets.keys().sum(target => {
+    is_covered = any each in chosen { covers(candidates, each, target) }
+    if is_covered { 0 } else { weight_of(weights, target) }
+  })
 }
 
-// A site ranks above another if it has more new leaks per cost, then if it has more new leaks, and
-// then if it's listed first.
+// A site ranks above another if it has more gain per cost, then if it has more gain, and then if
+// it's listed first.
 spec fn ranks_first(
   candidates: [Candidate],
   site: Int,
@@ -56,24 +72,24 @@ spec fn ranks_first(
     or (mine == theirs and (gain > other_gain or (gain == other_gain and site <= other)))
 }
 
-spec fn is_next_pick(candidates: [Candidate], chosen: [Int], site: Int) -> Bool {
+spec fn is_next_pick(candidates: [Candidate], weights: [Weight], chosen: [Int], site: Int) -> Bool {
   0 <= site < candidates.size
-    and gain_after(candidates, chosen, site) > 0
+    and gain_after(candidates, weights, chosen, site) > 0
     and every other in 0..candidates.size {
       ranks_first(
         candidates,
         site,
-        gain_after(candidates, chosen, site),
+        gain_after(candidates, weights, chosen, site),
         other,
-        gain_after(candidates, chosen, other),
+        gain_after(candidates, weights, chosen, other),
       )
     }
 }
 
 // Each pick is the best buy after those before it, and they go on until nothing is left to cover.
-spec fn are_greedy_picks(candidates: [Candidate], picks: [Int]) -> Bool {
+spec fn are_greedy_picks(candidates: [Candidate], weights: [Weight], picks: [Int]) -> Bool {
   is_complete(candidates, picks)
-    and every i, site in picks { is_next_pick(candidates, picks[..i], site) }
+    and every i, site in picks { is_next_pick(candidates, weights, picks[..i], site) }
 }
 
 // The site is the costliest that isn't needed, and of equal costs the one that was chosen first.
@@ -94,25 +110,26 @@ spec fn are_drops_in_turn(candidates: [Candidate], picks: [Int], drops: [Int]) -
 }
 
 // The sites are the greedy picks in their order, less those that were then dropped as redundant.
-pub spec fn is_greedy_choice(candidates: [Candidate], sites: [Int]) -> Bool {
+pub spec fn is_greedy_choice(candidates: [Candidate], weights: [Weight], sites: [Int]) -> Bool {
   opaque
 
   any picks: List<Int> {
-    are_greedy_picks(candidates, picks) and any drops: List<Int> {
+    are_greedy_picks(candidates, weights, picks) and any drops: List<Int> {
       are_drops_in_turn(candidates, picks, drops) and sites == without(picks, drops)
     }
   }
 }
 
-// Returns sites that together cover every leak that any candidate does, in the order of choosing.
+// Returns sites that together cover every target that any candidate does, in the order of choosing.
 // None of them can be left out.
-pub fn choose_sites(candidates: [Candidate]) -> List<Int> {
+pub fn choose_sites(candidates: [Candidate], weights: [Weight]) -> List<Int> {
+  proved require are_weighed(candidates, weights)
   claim is_selection(candidates, result)
   claim is_complete(candidates, result)
   claim every site in result { is_needed(candidates, result, site) }
-  claim is_greedy_choice(candidates, result)
+  claim is_greedy_choice(candidates, weights, result)
 
-  var chosen = choose_greedily(candidates)
+  var chosen = choose_greedily(candidates, weights)
   spec picks = chosen
   spec var drops = List<Int>()
 
@@ -136,35 +153,37 @@ proof fn drop_one_more(picks: [Int], drops: [Int], dropped: Int) {
   claim without(picks, drops + [dropped]) == without(picks, drops).filter(site => site != dropped)
 }
 
-fn choose_greedily(candidates: [Candidate]) -> List<Int> {
+fn choose_greedily(candidates: [Candidate], weights: [Weight]) -> List<Int> {
+  proved require are_weighed(candidates, weights)
   claim is_selection(candidates, result)
   claim is_complete(candidates, result)
-  claim are_greedy_picks(candidates, result)
+  claim are_greedy_picks(candidates, weights, result)
 
   var chosen = List<Int>(), covered = Set<Int>()
-  while best_buy(candidates, covered) is some(site) {
-    invariant every leak: Int {
-      covered.has(leak) == any each in chosen { covers(candidates, each, leak) }
+  while best_buy(candidates, weights, covered) is some(site) {
+    invariant every target: Int {
+      covered.has(target) == any each in chosen { covers(candidates, each, target) }
     }
 
-    invariant every i, each in chosen { is_next_pick(candidates, chosen[..i], each) }
+    invariant every i, each in chosen { is_next_pick(candidates, weights, chosen[..i], each) }
 
     prove every other in 0..candidates.size {
-      new_leaks(candidates[other], covered) == gain_after(candidates, chosen, other)
+      new_weight(candidates[other], weights, covered)
+        == gain_after(candidates, weights, chosen, other)
     }
 
-    prove is_next_pick(candidates, chosen, site)
+    prove is_next_pick(candidates, weights, chosen, site)
     chosen.push(site)
-    covered.add_all(candidates[site].leaks)
+    covered.add_all(candidates[site].targets)
   }
 
   chosen
 }
 
-// What buying a site would add: the number of leaks that aren't covered yet, and its cost.
-data Offer { gain: Size, cost: Cost }
+// What buying a site would add: the weight of the targets that aren't covered yet, and its cost.
+data Offer { gain: Int, cost: Cost }
 
-// Compares leaks per cost by cross-multiplying, which is exact and ranks a free site first. Of two
+// Compares gain per cost by cross-multiplying, which is exact and ranks a free site first. Of two
 // equal ratios the larger gain wins, since that takes fewer detectors.
 fn Offer.beats(self, other: Offer) -> Bool {
   mine = i128(@gain) * i128(other.cost.units)
@@ -172,29 +191,37 @@ fn Offer.beats(self, other: Offer) -> Bool {
   mine > theirs or (mine == theirs and @gain > other.gain)
 }
 
-fn Candidate.offer(self, covered: Set<Int>) -> Offer {
-  Offer { gain: @leaks.count(leak => not covered.has(leak)), cost: @cost }
+fn Candidate.offer(self, weights: [Weight], covered: Set<Int>) -> Offer {
+  var gain = 0
+  for target in @targets {
+    if not covered.has(target) { gain += weights[target] }
+  }
+
+  Offer { gain, cost: @cost }
 }
 
-spec fn new_leaks(candidate: Candidate, covered: Set<Int>) -> Int {
-  candidate.leaks.count(leak => not covered.has(leak))
+spec fn new_weight(candidate: Candidate, weights: [Weight], covered: Set<Int>) -> Int {
+  candidate.targets.keys()
+    .sum(target => if covered.has(target) { 0 } else { weight_of(weights, target) })
 }
 
-// Returns the first site with the best offer, or none if no site would cover another leak.
-fn best_buy(candidates: [Candidate], covered: Set<Int>) -> Int? {
+// Returns the first site with the best offer, or none if no site would cover another target.
+fn best_buy(candidates: [Candidate], weights: [Weight], covered: Set<Int>) -> Int? {
+  proved require are_weighed(candidates, weights)
   claim if result is some(site) {
-    0 <= site < candidates.size and any leak in candidates[site].leaks { not covered.has(leak) }
+    0 <= site < candidates.size
+      and any target in candidates[site].targets { not covered.has(target) }
   } else {
     every candidate in candidates {
-      every leak in candidate.leaks { covered.has(leak) }
+      every target in candidate.targets { covered.has(target) }
     }
   }
 
-  // No site offers more new leaks per cost.
+  // No site offers more gain per cost.
   claim if result is some(site) {
     every other in candidates {
-      new_leaks(other, covered) * candidates[site].cost.units
-        <= new_leaks(candidates[site], covered) * other.cost.units
+      new_weight(other, weights, covered) * candidates[site].cost.units
+        <= new_weight(candidates[site], weights, covered) * other.cost.units
     }
   }
 
@@ -204,9 +231,9 @@ fn best_buy(candidates: [Candidate], covered: Set<Int>) -> Int? {
       ranks_first(
         candidates,
         site,
-        new_leaks(candidates[site], covered),
+        new_weight(candidates[site], weights, covered),
         other,
-        new_leaks(candidates[other], covered),
+        new_weight(candidates[other], weights, covered),
       )
     }
   }
@@ -216,14 +243,15 @@ fn best_buy(candidates: [Candidate], covered: Set<Int>) -> Int? {
     invariant if best is some(index) {
       0 <= index < site
         and best_offer.gain > 0
-        and best_offer.gain == new_leaks(candidates[index], covered)
+        and best_offer.gain == new_weight(candidates[index], weights, covered)
         and best_offer.cost == candidates[index].cost
     } else {
-      every other in candidates[..site] { new_leaks(other, covered) == 0 }
+      every other in candidates[..site] { new_weight(other, weights, covered) == 0 }
     }
 
     invariant every other in candidates[..site] {
-      new_leaks(other, covered) * best_offer.cost.units <= best_offer.gain * other.cost.units
+      new_weight(other, weights, covered) * best_offer.cost.units
+        <= best_offer.gain * other.cost.units
     }
 
     invariant if best is some(index) {
@@ -233,12 +261,12 @@ fn best_buy(candidates: [Candidate], covered: Set<Int>) -> Int? {
           index,
           best_offer.gain,
           other,
-          new_leaks(candidates[other], covered),
+          new_weight(candidates[other], weights, covered),
         )
       }
     }
 
-    offer = candidate.offer(covered)
+    offer = candidate.offer(weights, covered)
     if offer.gain > 0 and (best is none or offer.beats(best_offer)) {
       best = site
       best_offer = offer
@@ -268,7 +296,7 @@ fn is_redundant(candidates: [Candidate], chosen: [Int], site: Int) -> Bool {
   proved require is_selection(candidates, chosen), chosen.has(site)
   claim result == not is_needed(candidates, chosen, site)
 
-  candidates[site].leaks.all(leak => {
-    chosen.any(other => other != site and candidates[other].leaks.has(leak))
+  candidates[site].targets.all(target => {
+    chosen.any(other => other != site and candidates[other].targets.has(target))
   })
 }

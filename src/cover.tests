@@ -1,52 +1,67 @@
-fn site(cost: Cost, leaks: [Int]) -> Candidate { Candidate { cost, leaks: Set.of(leaks) } }
+fn site(cost: Cost, leaks: [Int]) -> Candidate { Candidate { cost, targets: Set.of(leaks) } }
+
+const equal: List<Weight> = [1, 1, 1, 1, 1]
 
 test "the most leaks per cost comes first, and not the most leaks or the lowest cost" {
   candidates = [site(100, [1, 2, 3, 4]), site(9, [4]), site(15, [1, 2]), site(30, [3])]
-  expect choose_sites(candidates) == [2, 1, 3]
+  expect choose_sites(candidates, equal) == [2, 1, 3]
 }
 
 test "leaks that are already covered add nothing to an offer" {
-  expect choose_sites([site(10, [1, 2, 3]), site(11, [2, 3, 4]), site(10, [4])]) == [0, 2]
+  expect choose_sites([site(10, [1, 2, 3]), site(11, [2, 3, 4]), site(10, [4])], equal) == [0, 2]
 }
 
 test "a tie goes to the site that covers more, and then to the first" {
-  expect choose_sites([site(5, [1]), site(5, [2]), site(10, [1, 2]), site(10, [1, 2])]) == [2]
+  expect choose_sites([site(5, [1]), site(5, [2]), site(10, [1, 2]), site(10, [1, 2])], equal)
+    == [2]
 }
 
 test "a free site is taken first, but only if it covers something" {
-  expect choose_sites([site(0, []), site(0.01, [2, 3, 4]), site(0, [1])]) == [2, 1]
+  expect choose_sites([site(0, []), site(0.01, [2, 3, 4]), site(0, [1])], equal) == [2, 1]
 }
 
 test "a cent decides between two huge costs" {
-  expect choose_sites([
-    site(40_000_000_000_000_000.01, [1, 2, 3]),
-    site(40_000_000_000_000_000, [1, 2, 3]),
-  ]) == [1]
+  expect choose_sites(
+    [site(40_000_000_000_000_000.01, [1, 2, 3]), site(40_000_000_000_000_000, [1, 2, 3])],
+    equal,
+  ) == [1]
 }
 
 test "nothing is chosen if there's nothing to cover" {
-  expect choose_sites([]).is_empty()
-  expect choose_sites([site(1, [])]).is_empty()
+  expect choose_sites([], equal).is_empty()
+  expect choose_sites([site(1, [])], equal).is_empty()
 }
 
 test "a bargain that later choices make redundant is dropped" {
   candidates = [site(1, [1, 2]), site(10, [1, 3]), site(10, [2, 4])]
-  expect choose_greedily(candidates) == [0, 1, 2]
-  expect choose_sites(candidates) == [1, 2]
+  expect choose_greedily(candidates, equal) == [0, 1, 2]
+  expect choose_sites(candidates, equal) == [1, 2]
 }
 
 test "of two sites that make each other redundant, only the costlier is dropped" {
   candidates = [site(1, [1, 2]), site(2, [1, 3]), site(50, [2, 3, 4])]
-  expect choose_greedily(candidates) == [0, 1, 2]
-  expect choose_sites(candidates) == [0, 2]
+  expect choose_greedily(candidates, equal) == [0, 1, 2]
+  expect choose_sites(candidates, equal) == [0, 2]
 }
 
 test "of two such sites that cost the same, the earlier choice is dropped" {
-  expect choose_sites([site(1, [1, 2]), site(1, [1, 3]), site(50, [2, 3, 4])]) == [1, 2]
+  expect choose_sites([site(1, [1, 2]), site(1, [1, 3]), site(50, [2, 3, 4])], equal) == [1, 2]
+}
+
+test "a heavy target outweighs several light ones" {
+  candidates = [site(10, [0, 1, 2]), site(10, [3])]
+  expect choose_sites(candidates, [1, 1, 1, 4]) == [1, 0]
+  expect choose_sites(candidates, [1, 1, 1, 3]) == [0, 1]
+}
+
+test "a tie goes to the site that covers more weight, and not more targets" {
+  expect choose_sites([site(2, [0, 1]), site(5, [2])], [1, 1, 5]) == [1, 0]
+  expect choose_sites([site(0, [0, 1]), site(0, [2])], [1, 1, 5]) == [1, 0]
 }
 
 // In the model, a site is a small price and one bit for each of eight leaks.
 type Price = Int where 0 <= it <= 12
+type SmallWeight = Int where 1 <= it <= 4
 data ModelSite { price: Price, leaks: u8 }
 
 fn leaks_in(bits: u8) -> List<Int> {
@@ -59,12 +74,12 @@ fn union_of(sites: [ModelSite], chosen: [Int]) -> u8 {
   bits
 }
 
-fn model_choice(sites: [ModelSite]) -> List<Int> {
+fn model_choice(sites: [ModelSite], weights: [Weight]) -> List<Int> {
   var chosen = List<Int>()
   loop {
     var ranking = List<(F64, Int, Int)>()
     for index, candidate in sites {
-      gain = leaks_in(candidate.leaks & ~union_of(sites, chosen)).size
+      gain = leaks_in(candidate.leaks & ~union_of(sites, chosen)).sum(leak => weights[leak])
       if gain > 0 {
         ranking.push((F64(candidate.price) / F64(gain), -gain, index))
       }
@@ -82,7 +97,9 @@ fn model_choice(sites: [ModelSite]) -> List<Int> {
   chosen
 }
 
-test "the choice matches a simple model" (sites: List<ModelSite>) {
+test "the choice matches a simple model" (sites: List<ModelSite>, drawn: [SmallWeight; 8]) {
+  is_weighted = each(false, true)
+  weights: List<Weight> = drawn.map(weight => if is_weighted { weight } else { 1 })
   candidates = sites.map(model => site(plant.Money.units(model.price), leaks_in(model.leaks)))
-  expect choose_sites(candidates) == model_choice(sites)
+  expect choose_sites(candidates, weights) == model_choice(sites, weights)
 }

@@ -1,5 +1,5 @@
 // Decides, from the simulated runs, which sites to buy and which leaks they cover.
-import ./cover { Candidate }
+import ./cover { Candidate, Weight }
 import ./plant { Money, Plant }
 import ./simulation { Pair, Run }
 
@@ -28,7 +28,7 @@ spec fn is_list_of_leaks(plant: Plant, leaks: [Int]) -> Bool {
 spec fn are_candidates(plant: Plant, runs: [Run], candidates: [Candidate]) -> Bool {
   candidates.size == plant.sites.size and every site, candidate in candidates {
     candidate.cost == plant.sites[site].cost and every leak: Int {
-      candidate.leaks.has(leak)
+      candidate.targets.has(leak)
         == (0 <= leak < plant.leaks.size and detects_in_every_run(runs, site, leak))
     }
   }
@@ -83,11 +83,12 @@ pub fn make_plan(plant: Plant, runs: [Run]) -> Plan uses nothing {
 
   // The sites are chosen greedily, by the leaks that they catch and their own costs.
   claim any offered: List<Candidate> {
-    are_candidates(plant, runs, offered) and cover.is_greedy_choice(offered, result.sites)
+    are_candidates(plant, runs, offered)
+      and cover.is_greedy_choice(offered, equal_weights(plant), result.sites)
   }
 
   candidates = List.filled_by(plant.sites.size, site => candidate_at(plant, runs, site))
-  sites = cover.choose_sites(candidates)
+  sites = cover.choose_sites(candidates, equal_weights(plant))
   prove every site in 0..plant.sites.size {
     every leak: Int {
       cover.covers(candidates, site, leak)
@@ -96,7 +97,7 @@ pub fn make_plan(plant: Plant, runs: [Run]) -> Plan uses nothing {
   }
 
   prove every site in sites {
-    any leak in candidates[site].leaks {
+    any leak in candidates[site].targets {
       0 <= leak < plant.leaks.size
         and detects_in_every_run(runs, site, leak)
         and every other in sites { other == site or not detects_in_every_run(runs, other, leak) }
@@ -107,9 +108,16 @@ pub fn make_plan(plant: Plant, runs: [Run]) -> Plan uses nothing {
   Plan {
     sites,
     total_cost: sites.sum(site => plant.sites[site].cost),
-    covered: leaks.filter(leak => sites.any(site => candidates[site].leaks.has(leak))),
-    uncatchable: leaks.filter(leak => not candidates.any(candidate => candidate.leaks.has(leak))),
+    covered: leaks.filter(leak => sites.any(site => candidates[site].targets.has(leak))),
+    uncatchable: leaks.filter(leak => not candidates.any(candidate => candidate.targets.has(leak))),
   }
+}
+
+// Each leak is a target, and they all count the same.
+fn equal_weights(plant: Plant) -> List<Weight> {
+  claim result.size == plant.leaks.size, every weight in result { weight == 1 }
+
+  List.filled(plant.leaks.size, 1)
 }
 
 // A site catches a leak if it alarms before the leak's deadline in every run.
@@ -122,7 +130,7 @@ pub fn catches(runs: [Run], site: Int, leak: Int) -> Bool {
 fn candidate_at(plant: Plant, runs: [Run], site: Int) -> Candidate {
   claim result.cost == plant.sites[site].cost
   claim every leak: Int {
-    result.leaks.has(leak)
+    result.targets.has(leak)
       == (0 <= leak < plant.leaks.size and detects_in_every_run(runs, site, leak))
   }
 
@@ -131,5 +139,5 @@ fn candidate_at(plant: Plant, runs: [Run], site: Int) -> Candidate {
     if catches(runs, site, leak) { leaks.add(leak) }
   }
 
-  Candidate { cost: plant.sites[site].cost, leaks }
+  Candidate { cost: plant.sites[site].cost, targets: leaks }
 }
