@@ -1,9 +1,13 @@
 // The engineer's description of a plant, and how it's read from JSON.
+import format { Flat }
 import json { Json }
 import unicode
 
 pub type Money = Decimal(2)
 pub type Cost = Money where it >= 0, "can't be negative"
+
+pub type Percent = Decimal(2)
+pub type WindPercent = Percent where 0 < it <= 100, "must be above 0 and at most 100"
 
 pub type Name = Text where is_name(it), "can't be blank or hold control characters"
 pub type Positive = F64 where it > 0.0 and it.is_finite(), "must be above 0"
@@ -34,6 +38,10 @@ pub data Wind {
   wander_period_s: SwingTime = 60.0,  // about how long it takes to swing there and back
   stability: Stability = :d,
 }
+
+// One of the winds of a year, and how much of the year it blows for.
+pub data RoseWind { name: Name, percent: WindPercent, wind: Flat<Wind> }
+pub type Rose = List<RoseWind> where not it.is_empty(), "can't be empty"
 
 pub data Leak { name: Name, cell: Cell, rate_g_per_s: Positive, deadline_s: Deadline? = none }
 pub data Site { name: Name, cell: Cell, cost: Cost }
