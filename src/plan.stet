@@ -1,7 +1,7 @@
 // Decides, from the simulated runs, which sites to buy and which leaks they cover.
 import ./cover { Candidate, Weight }
 import ./plant { Money, Plant }
-import ./simulation { Pair, Run }
+import ./simulation { Run, detects }
 
 // Sites and leaks are known by their positions in the plant's lists.
 pub data Plan {
@@ -10,8 +10,6 @@ pub data Plan {
   covered: List<Int>,      // the leaks that a chosen site catches
   uncatchable: List<Int>,  // the leaks that no site catches, chosen or not
 }
-
-spec fn detects(run: Run, site: Int, leak: Int) -> Bool { run.alarms.has(Pair { leak, site }) }
 
 spec fn detects_in_every_run(runs: [Run], site: Int, leak: Int) -> Bool {
   every run in runs { detects(run, site, leak) }

@@ -83,7 +83,7 @@ fn slowest_alarm(runs: [Run], site: Int, leak: Int) -> Int {
 
 // Counts the runs in which at least one of these sites detects the leak in time.
 fn runs_detected(runs: [Run], sites: [Int], leak: Int) -> Int {
-  runs.count(run => sites.any(site => run.alarm_second(leak, site) is not none))
+  runs.count(run => run.is_detected(leak, sites))
 }
 
 fn share(runs: [Run], sites: [Int], leak: Int) -> Text {

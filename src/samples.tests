@@ -1,6 +1,7 @@
 // Plants that the tests of several modules share.
-import ./plant { Cell, Grid, Leak, Money, Plant, Site, Wind }
+import ./plant { Cell, Grid, Leak, Money, Name, Plant, Site, Wind, WindPercent }
 import ./simulation { Pair, Run }
+import ./year { WindRuns }
 
 // The wind blows steadily east, so the leak's gas passes `east` and never reaches `west`.
 pub const yard_json = """
@@ -67,4 +68,8 @@ pub fn SmallPlant.build(self) -> Plant {
 // A run in which just these sites alarm, each given as (leak, site, second).
 pub fn run_with(alarms: [(Int, Int, Int)]) -> Run {
   Run { alarms: Map.of(alarms, ((leak, site, second)) => (Pair { leak, site }, second)) }
+}
+
+pub fn wind_with(name: Name, percent: WindPercent, runs: [Run]) -> WindRuns {
+  WindRuns { name, percent, runs }
 }

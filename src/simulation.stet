@@ -16,6 +16,15 @@ pub data Run { alarms: Map<Pair, Int> }
 
 pub fn Run.alarm_second(self, leak: Int, site: Int) -> Int? { @alarms.get(Pair { leak, site }) }
 
+pub spec fn detects(run: Run, site: Int, leak: Int) -> Bool { run.alarms.has(Pair { leak, site }) }
+
+// Returns true if at least one of these sites detects the leak in time.
+pub fn Run.is_detected(self, leak: Int, sites: [Int]) -> Bool {
+  claim result == any site in sites { detects(self, site, leak) }
+
+  sites.any(site => @alarm_second(leak, site) is not none)
+}
+
 // A pair whose site hasn't alarmed yet, and still has time to.
 data Watch { pair: Pair, offset: Vector, rate_g_per_s: F64, deadline_s: Int }
 
