@@ -89,6 +89,14 @@ pub fn Model.needing(self, sites: [Int], site: Int) -> List<Int> {
   @leaks().filter(leak => @covered_winds(others, leak) != @covered_winds(sites, leak))
 }
 
+// The mean of these leaks' percentages, in hundredths, found by counting up to it.
+pub fn Model.mean_hundredths(self, sites: [Int], leaks: [Int]) -> Int {
+  total = leaks.sum(leak => @winds().sum(wind => @hundredths[wind] * @hits(sites, leak, wind)))
+  var mean = 0
+  while (mean + 1) * @run_count * leaks.size <= total { mean += 1 }
+  mean
+}
+
 fn Model.catchable_weight(self, sites: [Int]) -> Int {
   @leaks().sum(leak => {
     @covered_winds(@sites(), leak).sum(wind => @hundredths[wind] * @hits(sites, leak, wind))

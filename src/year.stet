@@ -1,6 +1,7 @@
 // The simulated runs of every wind in a rose, which together stand for a year.
-import ./plant { Name, Plant, Rose, WindPercent }
-import ./simulation { Run, RunCount, simulate_runs }
+import parallel
+import ./plant { Name, Percent, Plant, Rose, WindPercent }
+import ./simulation { Run, RunCount, detects, simulate_runs }
 
 pub data WindRuns { name: Name, percent: WindPercent, runs: List<Run> }
 
@@ -26,4 +27,63 @@ pub fn simulate_year(plant: Plant, rose: Rose, run_count: RunCount, seed: u64) -
   })
 
   Year { run_count, winds }
+}
+
+// The leak's exact percentage for these sites, in hundredths, times the number of runs.
+spec fn weight_detected(year: Year, sites: [Int], leak: Int) -> Int {
+  year.winds.sum(wind => {
+    wind.percent.units * wind.runs.count(run => any site in sites { detects(run, site, leak) })
+  })
+}
+
+// The percent is never more than `hundredths / divisor`, and is less than a hundredth below it.
+spec fn is_rounded_down(percent: Percent, hundredths: Int, divisor: Int) -> Bool {
+  percent.units * divisor <= hundredths < (percent.units + 1) * divisor
+}
+
+// Returns how much of the year any of these sites detects the leak in time.
+pub fn Year.percent_detected(self, sites: [Int], leak: Int) -> Percent {
+  claim is_rounded_down(result, weight_detected(self, sites, leak), @run_count)
+
+  weight = @winds.sum(wind => {
+    wind.percent.units * wind.runs.count(run => run.is_detected(leak, sites))
+  })
+
+  Percent.units(weight / @run_count)
+}
+
+// Returns the mean of the leaks' exact percentages, for each site together with those before it.
+pub fn Year.means_so_far(self, sites: [Int], leak_count: Int) -> List<Percent> {
+  require leak_count >= 0, leak_count > 0 or sites.is_empty()
+  claim result.size == sites.size
+  claim every at, mean in result {
+    is_rounded_down(
+      mean,
+      range_list(0, leak_count).sum(leak => weight_detected(self, sites[..at + 1], leak)),
+      @run_count * leak_count,
+    )
+  }
+
+  by_leak = parallel.filled_by(leak_count, leak => @weights_so_far(sites, leak))
+  List.filled_by(sites.size, at => {
+    Percent.units(by_leak.sum(weights => weights[at]) / (@run_count * leak_count))
+  })
+}
+
+// Each run is searched once for its first site, and not once for each row of the plan.
+fn Year.weights_so_far(self, sites: [Int], leak: Int) -> List<Int> {
+  claim result.size == sites.size
+  claim every at, weight in result { weight == weight_detected(self, sites[..at + 1], leak) }
+
+  var weights = List.filled(sites.size, 0)
+  for wind in @winds {
+    firsts =
+      wind.runs.map(run => sites.find_where(site => run.alarm_second(leak, site) is not none))
+    for at in 0..sites.size {
+      weights[at] += wind.percent.units
+        * firsts.count(first => first is some(found) and found <= at)
+    }
+  }
+
+  weights
 }
