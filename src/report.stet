@@ -90,10 +90,10 @@ fn share(runs: [Run], sites: [Int], leak: Int) -> Text {
   "{runs_detected(runs, sites, leak)}/{runs.size} runs"
 }
 
-fn money(amount: Money) -> Text { amount.text().with_commas() }
+pub fn money(amount: Money) -> Text { amount.text().with_commas() }
 
 // A heading, and below it an indented table if there are any rows.
-fn section(heading: Str, columns: [(Str, Align)], rows: [List<Text>]) -> Text {
+pub fn section(heading: Str, columns: [(Str, Align)], rows: [List<Text>]) -> Text {
   var text = "{heading}\n"
   if rows.is_empty() { return text }
 
