@@ -7,12 +7,15 @@ import system
 import ./plan
 import ./plant
 import ./report
+import ./rose_plan
+import ./rose_report
 import ./simulation
+import ./year
 
 // Plans where to mount gas detectors, for the plant that a JSON file describes.
 data Options {
   file: cli.File?,  // the plant, which is read from standard input if there's no FILE
-  runs: simulation.RunCount = 100,  // how many winds to simulate each leak in
+  runs: simulation.RunCount = 100,  // how many times to simulate each leak in each wind
   seed: u64 = 1,  // the same seed gives the same winds, and so the same plan
 }
 
@@ -33,6 +36,26 @@ fn report_error(exit_code: u8, message: Str) -> u8 {
   io.report(exit_code, "leakplan: {system.unquoted_line(message)}")
 }
 
+data Outcome { report: Text, covers_all: Bool }
+
+fn plan_for_wind(described: plant.Plant, wind: plant.Wind, options: Options) -> Outcome {
+  runs = simulation.simulate_runs(described, wind, options.runs, options.seed)
+  chosen = plan.make_plan(described, runs)
+  Outcome {
+    report: report.render(described, runs, options.seed, chosen),
+    covers_all: chosen.uncatchable.is_empty(),
+  }
+}
+
+fn plan_for_rose(described: plant.Plant, rose: plant.Rose, options: Options) -> Outcome {
+  simulated = year.simulate_year(described, rose, options.runs, options.seed)
+  chosen = rose_plan.make_rose_plan(described, simulated)
+  Outcome {
+    report: rose_report.render(described, simulated, options.seed, chosen),
+    covers_all: chosen.uncatchable_in.all(winds => winds.is_empty()),
+  }
+}
+
 fn main() -> u8 {
   options = cli.read<Options>("leakplan") catch e { return cli.report(e) }
   described = read_plant(options.file) catch e {
@@ -42,11 +65,15 @@ fn main() -> u8 {
     }
   }
 
-  runs = simulation.simulate_runs(described, described.wind, options.runs, options.seed)
-  chosen = plan.make_plan(described, runs)
-  io.write_stdout(report.render(described, runs, options.seed, chosen)) catch e {
+  outcome = if described.winds is some(rose) {
+    plan_for_rose(described, rose, options)
+  } else {
+    plan_for_wind(described, described.wind else panic("a plant has a wind or winds"), options)
+  }
+
+  io.write_stdout(outcome.report) catch e {
     return report_error(output_lost, "the output is incomplete: {e}")
   }
 
-  if chosen.uncatchable.is_empty() { all_covered } else { some_uncatchable }
+  if outcome.covers_all { all_covered } else { some_uncatchable }
 }

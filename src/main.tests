@@ -1,7 +1,7 @@
 // These tests run the real main on a simulated machine.
 import json
 import server/scenarios { CommandResult, run_command, start_command }
-import ./samples { yard, yard_json }
+import ./samples { rose_json, yard, yard_json }
 
 const yard_report = """
   Simulated 100 runs with seed 1.
@@ -88,5 +88,17 @@ test "a report that can't be written exits with 3" with scenarios {
     process = start_command("yard.json")
     process.close_output()
     expect process.wait_for_exit(1m) == 3
+  })
+}
+
+test "with a rose, the exit code says whether each leak is covered in every wind" with scenarios {
+  with_tool(() => {
+    covered = run_command("--runs 3", input: rose_json)
+    expect covered.exit_code == 0 and covered.stdout.contains("Covered leaks: 1 of 1\n")
+
+    northerly = rose_json.replace(`"from_degrees": 90`, `"from_degrees": 0`)
+    partly = run_command("--runs 3", input: northerly)
+    expect partly.exit_code == 1
+    expect partly.stdout.ends_with("  valve      30 s       70.00%        70.00%  land\n")
   })
 }

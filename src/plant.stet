@@ -48,14 +48,15 @@ pub data Site { name: Name, cell: Cell, cost: Cost }
 
 pub data Plant {
   grid: Grid,
-  wind: Wind,
+  wind: Wind?,
+  winds: Rose?,
   alarm_mg_per_m3: Positive,
   deadline_s: Deadline,
   leaks: List<Leak>,
   sites: List<Site>,
-}
+} where (wind is none) != (winds is none), "exactly one of wind and winds is needed"
 
-Plant is Json
+Plant is Json { null_is_none = false }
 
 Stability is Json {
   a as "A"
@@ -92,6 +93,11 @@ spec fn is_consistent(plant: Plant) -> Bool {
     and (every leak in plant.leaks { is_on_grid(leak.cell, plant.grid) })
     and (every site in plant.sites { is_on_grid(site.cell, plant.grid) })
     and plant.sites.sum(site => site.cost.units) <= Int.max_value()
+    and if plant.winds is some(rose) { is_consistent_rose(rose) }
+}
+
+spec fn is_consistent_rose(rose: [RoseWind]) -> Bool {
+  rose.all_distinct(wind => as_seen(wind.name)) and rose.sum(wind => wind.percent.units) <= 100_00
 }
 
 // Reads a plant from JSON. A misspelled field is refused, so that it can't fall back to a default.
@@ -99,7 +105,8 @@ pub fn parse(source: [u8]) -> Plant {
   claim if succeeds { is_consistent(result) }
 
   plant = json.decode_strict<Plant>(source, accepts_non_finite: false) catch e {
-    fail Invalid { message: "{e}" }
+    // A rose's message has to name the field, and only the public one names an unknown field.
+    fail Invalid { message: if e.path.starts_with("winds[") { e.public_message() } else { "{e}" } }
   }
 
   check_plant(plant)
@@ -112,9 +119,14 @@ fn check_plant(plant: Plant) {
   check_places("leak", plant.leaks.map(leak => (as_seen(leak.name), leak.cell)), plant.grid)
   check_places("site", plant.sites.map(site => (as_seen(site.name), site.cell)), plant.grid)
   check_costs(plant.sites)
+  if plant.winds is some(rose) { check_rose(rose) }
 }
 
-// The report tells places apart by their names, so no two of a kind may share one.
+// The report tells things apart by their names, so no two of a kind may share one.
+fn add_name(edit names: Set<Text>, kind: Str, name: Str) {
+  if not names.add(name) { fail Invalid { message: "two {kind}s are named \"{name}\"" } }
+}
+
 fn check_places(kind: Str, places: [(Text, Cell)], grid: Grid) {
   claim succeeds
     == (places.all_distinct(place => place.0)
@@ -126,8 +138,7 @@ fn check_places(kind: Str, places: [(Text, Cell)], grid: Grid) {
       names.has(text) == any place in places[..at] { place.0 == text }
     }
 
-    if names.has(name) { fail Invalid { message: "two {kind}s are named \"{name}\"" } }
-    names.add(name)
+    add_name(edit names, kind, name)
     if cell.column >= grid.columns or cell.row >= grid.rows {
       bounds = "columns 0 to {grid.columns - 1} and rows 0 to {grid.rows - 1}"
       fail Invalid { message: "{kind} \"{name}\" is outside the grid, which has {bounds}" }
@@ -143,5 +154,23 @@ fn check_costs(sites: [Site]) {
   for site in sites {
     total = total.checked_add(site.cost)
       else fail Invalid { message: "the sites' costs are too large to add up" }
+  }
+}
+
+fn check_rose(rose: [RoseWind]) {
+  claim succeeds == is_consistent_rose(rose)
+
+  var names = Set<Text>()
+  for at, wind in rose {
+    invariant every text: Text {
+      names.has(text) == any earlier in rose[..at] { as_seen(earlier.name) == text }
+    }
+
+    add_name(edit names, "wind", as_seen(wind.name))
+  }
+
+  total = Percent.units(rose.sum(wind => wind.percent.units))
+  if total > 100 {
+    fail Invalid { message: "the winds' percents total {total}, which is over 100" }
   }
 }

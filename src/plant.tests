@@ -1,9 +1,9 @@
-import ./samples { yard_json }
+import ./samples { rose_json, yard_json }
 
 // Returns the message that the sample is refused with, once one part of it is replaced.
-fn refusal(part: Str, replacement: Str) -> Text {
-  expect yard_json.contains(part)
-  _ = parse(yard_json.replace(part, replacement)) catch e { return e.message }
+fn refusal(part: Str, replacement: Str, sample: Str = yard_json) -> Text {
+  expect sample.contains(part)
+  _ = parse(sample.replace(part, replacement)) catch e { return e.message }
   "accepted"
 }
 
@@ -96,7 +96,7 @@ test "a grid may be one cell, which leaks and sites share, and either list may b
 test "each stability class is read from its own letter" {
   stability = each(Stability.all)
   letter = stability.name.upper_ascii()
-  expect parse(yard_json.replace(`"D"`, "\"{letter}\"")).wind.stability == stability
+  expect parse(yard_json.replace(`"D"`, "\"{letter}\"")).wind?.stability == stability
 }
 
 test "a misspelled or missing field is refused" {
@@ -209,8 +209,74 @@ test "costs that can't be added up are refused" {
 }
 
 test "a damaged file is read or refused, and never panics" (position: u16, new_byte: u8?) {
-  var source = copy yard_json.bytes
+  sample = each(yard_json, rose_json)
+  var source = copy sample.bytes
   index = Int(position) % source.size
   if new_byte is some(byte) { source[index] = byte } else { source.truncate(index) }
   _ = parse(source) catch e { expect not e.message.is_blank() }
+}
+
+fn rose_refusal(part: Str, replacement: Str) -> Text { refusal(part, replacement, rose_json) }
+
+test "a rose is read, and its winds have the fields and defaults of one wind" {
+  more = `"wander_degrees": 5, "wander_period_s": 9, "stability": "F"`
+  plant = parse(rose_json.replace(`"wander_degrees": 0`, more))
+  sea = Wind {
+    from_degrees: 270.0,
+    speed_m_per_s: 2.0,
+    wander_degrees: 5.0,
+    wander_period_s: 9.0,
+    stability: :f,
+  }
+
+  land = Wind { from_degrees: 90.0, speed_m_per_s: 3.0 }
+  rose: Rose = [
+    RoseWind { name: "sea", percent: 70, wind: Flat(sea) },
+    RoseWind { name: "land", percent: 29.5, wind: Flat(land) },
+  ]
+  expect plant.wind is none and plant.winds == rose
+}
+
+test "a plant gives exactly one of wind and winds, and neither may be null or empty" {
+  wind =
+    `"wind": { "from_degrees": 270, "speed_m_per_s": 2, "wander_degrees": 0, "stability": "D" },`
+  expect refusal(wind, "") == "exactly one of wind and winds is needed"
+  expect rose_refusal(`"winds"`, wind + `"winds"`) == "exactly one of wind and winds is needed"
+  expect refusal(wind, `"winds": [],`) == `"winds": can't be empty`
+  expect refusal(wind, wind + `"winds": [],`) == `"winds": can't be empty`
+  expect refusal(wind, wind + `"winds": null,`) == `"winds": is null`
+  expect rose_refusal(`"winds"`, `"wind": null, "winds"`) == `"wind": is null`
+}
+
+test "a wrong field of a rose's wind is refused, and named" {
+  expect rose_refusal(`"from_degrees": 90`, `"from_degrees": 361`)
+    == `"winds[1].from_degrees": must be 0 to 360`
+  expect rose_refusal(`"from_degrees": 90,`, "") == `"winds[1].from_degrees": is needed`
+  expect rose_refusal(`"name": "land",`, "") == `"winds[1].name": is needed`
+  expect rose_refusal(`"percent": 70,`, "") == `"winds[0].percent": is needed`
+  expect rose_refusal(`"wander_degrees"`, `"wander_degree"`)
+    == `"winds[0].wander_degree": line 4: wander_degree isn't allowed here. Did you mean wander_degrees?`
+  expect rose_refusal(`"wander_degrees"`, `"gusts"`).starts_with(`"winds[0].gusts": `)
+}
+
+test "one wind has no name or percent" {
+  expect refusal(`"stability": "D"`, each(`"name": "sea"`, `"percent": 100`))
+    == `"wind": line 3: the name at column 75 isn't allowed here`
+}
+
+test "each percent is above 0 with up to two decimals, and they total at most 100" {
+  expect rose_refusal("29.5", each("0.01", "30")) == "accepted"
+  expect rose_refusal("29.5", "30.01") == "the winds' percents total 100.01, which is over 100"
+  expect rose_refusal("29.5", each("0", "-1", "100.01", "92233720368547758"))
+    == `"winds[1].percent": must be above 0 and at most 100`
+  expect rose_refusal("29.5", "29.505")
+    == `"winds[1].percent": must have at most 2 digits after the point`
+}
+
+test "winds are named by the rules for leaks" {
+  expect rose_refusal(`"land"`, each(`"sea"`, `" sea "`, `"s\u00adea"`))
+    == `two winds are named "sea"`
+  expect rose_refusal(`"land"`, each(`"Sea"`, `"valve"`, `"east"`)) == "accepted"
+  expect rose_refusal(`"land"`, each(`" "`, `"a\nb"`))
+    == `"winds[1].name": can't be blank or hold control characters`
 }

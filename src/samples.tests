@@ -18,6 +18,17 @@ pub const yard_json = """
   }
   """
 
+// The same yard, where the wind also blows west for part of the year.
+pub const rose_json = yard_json.replace(
+  `"wind": { "from_degrees": 270, "speed_m_per_s": 2, "wander_degrees": 0, "stability": "D" },`,
+  """
+    "winds": [
+      \{ "name": "sea", "percent": 70, "from_degrees": 270, "speed_m_per_s": 2, "wander_degrees": 0 },
+      \{ "name": "land", "percent": 29.5, "from_degrees": 90, "speed_m_per_s": 3 }
+    ],
+    """,
+)
+
 pub const yard_wind = Wind { from_degrees: 270.0, speed_m_per_s: 2.0, wander_degrees: 0.0 }
 
 pub fn yard() -> Plant {
@@ -58,6 +69,7 @@ pub fn SmallPlant.build(self) -> Plant {
   Plant {
     grid: Grid { columns: 6, rows: 6, cell_m: 1.5 },
     wind: @wind(),
+    winds: none,
     alarm_mg_per_m3: 40.0,
     deadline_s: 8,
     leaks,
