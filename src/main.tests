@@ -102,3 +102,255 @@ test "with a rose, the exit code says whether each leak is covered in every wind
     expect partly.stdout.ends_with("  valve      30 s       70.00%        70.00%  land\n")
   })
 }
+
+fn expect_report(plant_json: Str, arguments: Str, exit_code: u8, report: Str) {
+  scenarios.run(main, autostart: false, files: [("plant.json", plant_json)], () => {
+    expect run_command(arguments) == CommandResult { exit_code, stdout: report }
+  })
+}
+
+const two_winds_json = """
+  \{
+    "grid": \{ "columns": 40, "rows": 40, "cell_m": 2 },
+    "winds": [
+      \{ "name": "east", "percent": 20,
+        "from_degrees": 90, "speed_m_per_s": 2, "wander_degrees": 0 },
+      \{ "name": "west", "percent": 77.5,
+        "from_degrees": 270, "speed_m_per_s": 3, "wander_degrees": 0 }
+    ],
+    "alarm_mg_per_m3": 25,
+    "deadline_s": 30,
+    "leaks": [
+      \{ "name": "pump", "cell": \{ "column": 20, "row": 20 }, "rate_g_per_s": 20 }
+    ],
+    "sites": [
+      \{ "name": "west wall", "cell": \{ "column": 12, "row": 20 }, "cost": 500 },
+      \{ "name": "east wall", "cell": \{ "column": 28, "row": 20 }, "cost": 900 },
+      \{ "name": "gate", "cell": \{ "column": 20, "row": 35 }, "cost": 100 }
+    ]
+  }
+  """
+
+test "each of two opposite winds gets a detector" with scenarios {
+  expect_report(two_winds_json, "plant.json", 0, """
+    Simulated 100 runs per wind with seed 1.
+    Winds: 2, making up 97.50% of the year.
+
+    Plan: 2 detectors, total cost 1,400.00
+      Site       Column  Row    Cost  Cost so far  Detected so far  Needed for
+      east wall      28   20  900.00       900.00           77.50%  pump
+      west wall      12   20  500.00     1,400.00           97.50%  pump
+
+    Covered leaks: 1 of 1
+      Leak  Deadline  Slowest alarm  In wind
+      pump      30 s            7 s  east
+
+    Leaks that can't be caught in every wind: 0
+
+    """)
+}
+
+test "a leak that's uncatchable in one wind is covered in its others" with scenarios {
+  described = """
+    \{
+      "grid": \{ "columns": 40, "rows": 40, "cell_m": 2 },
+      "winds": [
+        \{ "name": "west", "percent": 50,
+          "from_degrees": 270, "speed_m_per_s": 3, "wander_degrees": 0 },
+        \{ "name": "east", "percent": 30,
+          "from_degrees": 90, "speed_m_per_s": 3, "wander_degrees": 0 },
+        \{ "name": "south", "percent": 20,
+          "from_degrees": 180, "speed_m_per_s": 3, "wander_degrees": 0 }
+      ],
+      "alarm_mg_per_m3": 25,
+      "deadline_s": 30,
+      "leaks": [
+        \{ "name": "tank", "cell": \{ "column": 20, "row": 10 }, "rate_g_per_s": 20 },
+        \{ "name": "valve", "cell": \{ "column": 20, "row": 25 }, "rate_g_per_s": 20,
+          "deadline_s": 10 },
+        \{ "name": "vent", "cell": \{ "column": 39, "row": 39 }, "rate_g_per_s": 20 }
+      ],
+      "sites": [
+        \{ "name": "A", "cell": \{ "column": 28, "row": 10 }, "cost": 1000 },
+        \{ "name": "B", "cell": \{ "column": 12, "row": 10 }, "cost": 1000 },
+        \{ "name": "C", "cell": \{ "column": 20, "row": 29 }, "cost": 1200 },
+        \{ "name": "D", "cell": \{ "column": 26, "row": 25 }, "cost": 800 },
+        \{ "name": "E", "cell": \{ "column": 2, "row": 25 }, "cost": 100 }
+      ]
+    }
+    """
+  expect_report(described, "plant.json --runs 3", 1, """
+    Simulated 3 runs per wind with seed 1.
+    Winds: 3, making up 100.00% of the year.
+
+    Plan: 4 detectors, total cost 4,000.00
+      Site  Column  Row      Cost  Cost so far  Detected so far  Needed for
+      D         26   25    800.00       800.00           16.66%  valve
+      A         28   10  1,000.00     1,800.00           33.33%  tank
+      C         20   29  1,200.00     3,000.00           46.66%  tank, valve
+      B         12   10  1,000.00     4,000.00           56.66%  tank
+
+    Covered leaks: 1 of 3
+      Leak  Deadline  Slowest alarm  In wind
+      tank      30 s           12 s  south
+
+    Leaks that can't be caught in every wind: 2
+      Leak   Deadline  By the plan  By all sites  Uncatchable in
+      valve      10 s       70.00%        70.00%  east
+      vent       30 s        0.00%         0.00%  west, east, south
+
+    """)
+}
+
+test "a free site comes first, and a redundant one is left out of every figure" with scenarios {
+  described = """
+    \{
+      "grid": \{ "columns": 40, "rows": 40, "cell_m": 2 },
+      "winds": [
+        \{ "name": "west", "percent": 50,
+          "from_degrees": 270, "speed_m_per_s": 3, "wander_degrees": 0 },
+        \{ "name": "east", "percent": 50,
+          "from_degrees": 90, "speed_m_per_s": 3, "wander_degrees": 0 }
+      ],
+      "alarm_mg_per_m3": 25,
+      "deadline_s": 30,
+      "leaks": [
+        \{ "name": "left", "cell": \{ "column": 12, "row": 20 }, "rate_g_per_s": 60 },
+        \{ "name": "right", "cell": \{ "column": 24, "row": 20 }, "rate_g_per_s": 60 },
+        \{ "name": "drain", "cell": \{ "column": 18, "row": 5 }, "rate_g_per_s": 60 }
+      ],
+      "sites": [
+        \{ "name": "middle", "cell": \{ "column": 18, "row": 20 }, "cost": 300 },
+        \{ "name": "far west", "cell": \{ "column": 4, "row": 20 }, "cost": 700 },
+        \{ "name": "far east", "cell": \{ "column": 32, "row": 20 }, "cost": 700 },
+        \{ "name": "sump", "cell": \{ "column": 18, "row": 5 }, "cost": 0 }
+      ]
+    }
+    """
+  expect_report(described, "plant.json --runs 1", 0, """
+    Simulated 1 run per wind with seed 1.
+    Winds: 2, making up 100.00% of the year.
+
+    Plan: 3 detectors, total cost 1,400.00
+      Site      Column  Row    Cost  Cost so far  Detected so far  Needed for
+      sump          18    5    0.00         0.00           33.33%  drain
+      far west       4   20  700.00       700.00           66.66%  left, right
+      far east      32   20  700.00     1,400.00          100.00%  left, right
+
+    Covered leaks: 3 of 3
+      Leak   Deadline  Slowest alarm  In wind
+      left       30 s           12 s  west
+      right      30 s           12 s  east
+      drain      30 s            1 s  west
+
+    Leaks that can't be caught in every wind: 0
+
+    """)
+}
+
+test "a rose of one wind lets two detectors share a leak" with scenarios {
+  described = """
+    \{
+      "grid": \{ "columns": 40, "rows": 30, "cell_m": 2 },
+      "winds": [
+        \{ "name": "west", "percent": 100,
+          "from_degrees": 270, "speed_m_per_s": 2.5, "wander_degrees": 25, "stability": "C" }
+      ],
+      "alarm_mg_per_m3": 25,
+      "deadline_s": 60,
+      "leaks": [
+        \{ "name": "tank A", "cell": \{ "column": 5, "row": 20 }, "rate_g_per_s": 40 },
+        \{ "name": "tank B", "cell": \{ "column": 5, "row": 16 }, "rate_g_per_s": 40 },
+        \{ "name": "pump seal", "cell": \{ "column": 14, "row": 18 }, "rate_g_per_s": 8,
+          "deadline_s": 30 },
+        \{ "name": "loading arm", "cell": \{ "column": 10, "row": 6 }, "rate_g_per_s": 25 },
+        \{ "name": "sample tap", "cell": \{ "column": 22, "row": 26 }, "rate_g_per_s": 1 }
+      ],
+      "sites": [
+        \{ "name": "bund wall", "cell": \{ "column": 10, "row": 20 }, "cost": 900 },
+        \{ "name": "pipe rack", "cell": \{ "column": 19, "row": 18 }, "cost": 1400 },
+        \{ "name": "lamp post", "cell": \{ "column": 18, "row": 6 }, "cost": 750 },
+        \{ "name": "control room", "cell": \{ "column": 30, "row": 12 }, "cost": 2600 },
+        \{ "name": "north gate", "cell": \{ "column": 30, "row": 28 }, "cost": 600 },
+        \{ "name": "east fence", "cell": \{ "column": 32, "row": 25 }, "cost": 650 }
+      ]
+    }
+    """
+  expect_report(described, "plant.json", 0, """
+    Simulated 100 runs per wind with seed 1.
+    Winds: 1, making up 100.00% of the year.
+
+    Plan: 4 detectors, total cost 3,400.00
+      Site        Column  Row      Cost  Cost so far  Detected so far  Needed for
+      east fence      32   25    650.00       650.00           52.40%  sample tap
+      lamp post       18    6    750.00     1,400.00           72.40%  loading arm
+      pipe rack       19   18  1,400.00     2,800.00           98.40%  tank A, tank B, pump seal
+      north gate      30   28    600.00     3,400.00          100.00%  sample tap
+
+    Covered leaks: 5 of 5
+      Leak         Deadline  Slowest alarm  In wind
+      tank A           60 s           20 s  west
+      tank B           60 s           54 s  west
+      pump seal        30 s           13 s  west
+      loading arm      60 s           24 s  west
+      sample tap       60 s           45 s  west
+
+    Leaks that can't be caught in every wind: 0
+
+    """)
+}
+
+test "the percentages count the runs of an uncatchable wind" with scenarios {
+  described = """
+    \{
+      "grid": \{ "columns": 40, "rows": 40, "cell_m": 2 },
+      "winds": [
+        \{ "name": "gusty southwest", "percent": 60.25,
+          "from_degrees": 243, "speed_m_per_s": 3, "wander_degrees": 70 },
+        \{ "name": "south", "percent": 35,
+          "from_degrees": 196, "speed_m_per_s": 3, "wander_degrees": 0 }
+      ],
+      "alarm_mg_per_m3": 25,
+      "deadline_s": 30,
+      "leaks": [
+        \{ "name": "pump", "cell": \{ "column": 10, "row": 10 }, "rate_g_per_s": 10,
+          "deadline_s": 17 }
+      ],
+      "sites": [
+        \{ "name": "fence", "cell": \{ "column": 22, "row": 14 }, "cost": 100 },
+        \{ "name": "mast", "cell": \{ "column": 12, "row": 17 }, "cost": 900 }
+      ]
+    }
+    """
+  expect_report(described, "plant.json --runs 7 --seed 4", 1, """
+    Simulated 7 runs per wind with seed 4.
+    Winds: 2, making up 95.25% of the year.
+
+    Plan: 1 detector, total cost 900.00
+      Site  Column  Row    Cost  Cost so far  Detected so far  Needed for
+      mast      12   17  900.00       900.00           69.42%  pump
+
+    Covered leaks: 0 of 1
+
+    Leaks that can't be caught in every wind: 1
+      Leak  Deadline  By the plan  By all sites  Uncatchable in
+      pump      17 s       69.42%        86.64%  gusty southwest
+
+    """)
+}
+
+test "a bad rose exits with 2, and the message names what's wrong" with scenarios {
+  (part, replacement, message) = each(
+    (`"percent": 20`, `"percent": 22.51`, "the winds' percents total 100.01, which is over 100"),
+    (
+      `"deadline_s": 30`,
+      `"deadline_s": 30, "wind": { "from_degrees": 270, "speed_m_per_s": 3 }`,
+      "exactly one of wind and winds is needed",
+    ),
+    (`"name": "east",`, `"name": "west ",`, `two winds are named "west"`),
+  )
+  with_tool(() => {
+    expect run_command("", input: two_winds_json.replace(part, replacement))
+      == CommandResult { exit_code: 2, stderr: "leakplan: {message}\n" }
+  })
+}
