@@ -160,7 +160,9 @@ fn choose_greedily(candidates: [Candidate], weights: [Weight]) -> List<Int> {
   claim are_greedy_picks(candidates, weights, result)
 
   var chosen = List<Int>(), covered = Set<Int>()
-  while best_buy(candidates, weights, covered) is some(site) {
+  var ceilings = candidates.map(candidate => candidate.offer(weights, covered).gain)
+  while best_buy(candidates, weights, covered, edit ceilings) is some(site) {
+    invariant are_ceilings(candidates, weights, covered, ceilings)
     invariant every target: Int {
       covered.has(target) == any each in chosen { covers(candidates, each, target) }
     }
@@ -205,9 +207,31 @@ spec fn new_weight(candidate: Candidate, weights: [Weight], covered: Set<Int>) -
     .sum(target => if covered.has(target) { 0 } else { weight_of(weights, target) })
 }
 
+// No site would gain more than its ceiling.
+spec fn are_ceilings(
+  candidates: [Candidate],
+  weights: [Weight],
+  covered: Set<Int>,
+  ceilings: [Int],
+) -> Bool {
+  ceilings.size == candidates.size and every site, candidate in candidates {
+    new_weight(candidate, weights, covered) <= ceilings[site]
+  }
+}
+
 // Returns the first site with the best offer, or none if no site would cover another target.
-fn best_buy(candidates: [Candidate], weights: [Weight], covered: Set<Int>) -> Int? {
-  proved require are_weighed(candidates, weights)
+//
+// A site's gain only falls as more is covered, so the last one that was worked out is a ceiling on
+// it. Most sites can be passed over by that alone, without looking at their targets.
+fn best_buy(
+  candidates: [Candidate],
+  weights: [Weight],
+  covered: Set<Int>,
+  edit ceilings: List<Int>,
+) -> Int? {
+  proved require are_weighed(candidates, weights),
+    are_ceilings(candidates, weights, covered, ceilings)
+  claim are_ceilings(candidates, weights, covered, ceilings)
   claim if result is some(site) {
     0 <= site < candidates.size
       and any target in candidates[site].targets { not covered.has(target) }
@@ -238,15 +262,18 @@ fn best_buy(candidates: [Candidate], weights: [Weight], covered: Set<Int>) -> In
     }
   }
 
+  // Any gain at all beats this first offer.
   var best: Int? = none, best_offer = Offer { gain: 0, cost: 0 }
   for site, candidate in candidates {
+    invariant are_ceilings(candidates, weights, covered, ceilings)
     invariant if best is some(index) {
       0 <= index < site
         and best_offer.gain > 0
         and best_offer.gain == new_weight(candidates[index], weights, covered)
         and best_offer.cost == candidates[index].cost
     } else {
-      every other in candidates[..site] { new_weight(other, weights, covered) == 0 }
+      best_offer == Offer { gain: 0, cost: 0 }
+        and every other in candidates[..site] { new_weight(other, weights, covered) == 0 }
     }
 
     invariant every other in candidates[..site] {
@@ -266,8 +293,10 @@ fn best_buy(candidates: [Candidate], weights: [Weight], covered: Set<Int>) -> In
       }
     }
 
+    if not Offer { gain: ceilings[site], cost: candidate.cost }.beats(best_offer) { continue }
     offer = candidate.offer(weights, covered)
-    if offer.gain > 0 and (best is none or offer.beats(best_offer)) {
+    ceilings[site] = offer.gain
+    if offer.beats(best_offer) {
       best = site
       best_offer = offer
     }
@@ -287,16 +316,19 @@ fn costliest_redundant(candidates: [Candidate], chosen: [Int]) -> Int? {
 
   claim if result is some(site) { is_next_to_drop(candidates, chosen, site) }
 
-  redundant = chosen.filter(site => is_redundant(candidates, chosen, site))
+  shared = covered_twice(candidates, chosen)
+  redundant = chosen.filter(site => shared.has_all(candidates[site].targets))
   prove redundant == chosen.filter(each => not is_needed(candidates, chosen, each))
   redundant.max_by(site => candidates[site].cost)
 }
 
-fn is_redundant(candidates: [Candidate], chosen: [Int], site: Int) -> Bool {
-  proved require is_selection(candidates, chosen), chosen.has(site)
-  claim result == not is_needed(candidates, chosen, site)
+fn covered_twice(candidates: [Candidate], chosen: [Int]) -> Set<Int> {
+  var once = Set<Int>(), twice = Set<Int>()
+  for site in chosen {
+    for target in candidates[site].targets {
+      if not once.add(target) { twice.add(target) }
+    }
+  }
 
-  candidates[site].targets.all(target => {
-    chosen.any(other => other != site and candidates[other].targets.has(target))
-  })
+  twice
 }
