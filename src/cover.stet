@@ -176,7 +176,13 @@ fn choose_greedily(candidates: [Candidate], weights: [Weight]) -> List<Int> {
 
     prove is_next_pick(candidates, weights, chosen, site)
     chosen.push(site)
+    spec before = covered
     covered.add_all(candidates[site].targets)
+    prove every candidate in candidates {
+      new_weight(candidate, weights, covered) <= new_weight(candidate, weights, before)
+    } by {
+      gain_only_falls(candidate, weights, before, covered)
+    }
   }
 
   chosen
@@ -194,6 +200,9 @@ fn Offer.beats(self, other: Offer) -> Bool {
 }
 
 fn Candidate.offer(self, weights: [Weight], covered: Set<Int>) -> Offer {
+  claim result.gain == new_weight(self, weights, covered), result.cost == @cost
+  claim result.gain >= 0, (result.gain > 0) == any target in @targets { not covered.has(target) }
+
   var gain = 0
   for target in @targets {
     if not covered.has(target) { gain += weights[target] }
@@ -203,8 +212,20 @@ fn Candidate.offer(self, weights: [Weight], covered: Set<Int>) -> Offer {
 }
 
 spec fn new_weight(candidate: Candidate, weights: [Weight], covered: Set<Int>) -> Int {
+  claim result >= 0
+
   candidate.targets.keys()
     .sum(target => if covered.has(target) { 0 } else { weight_of(weights, target) })
+}
+
+proof fn gain_only_falls(
+  candidate: Candidate,
+  weights: [Weight],
+  before: Set<Int>,
+  after: Set<Int>,
+) {
+  require every target in before { after.has(target) }
+  claim new_weight(candidate, weights, after) <= new_weight(candidate, weights, before)
 }
 
 // No site would gain more than its ceiling.
@@ -318,16 +339,36 @@ fn costliest_redundant(candidates: [Candidate], chosen: [Int]) -> Int? {
 
   shared = covered_twice(candidates, chosen)
   redundant = chosen.filter(site => shared.has_all(candidates[site].targets))
+  prove every site in chosen {
+    shared.has_all(candidates[site].targets) == not is_needed(candidates, chosen, site)
+  }
+
   prove redundant == chosen.filter(each => not is_needed(candidates, chosen, each))
   redundant.max_by(site => candidates[site].cost)
 }
 
+spec fn is_shared(candidates: [Candidate], chosen: [Int], target: Int) -> Bool {
+  any a in chosen {
+    covers(candidates, a, target) and any b in chosen { a != b and covers(candidates, b, target) }
+  }
+}
+
 fn covered_twice(candidates: [Candidate], chosen: [Int]) -> Set<Int> {
+  proved require is_selection(candidates, chosen)
+  claim every target: Int { result.has(target) == is_shared(candidates, chosen, target) }
+
   var once = Set<Int>(), twice = Set<Int>()
-  for site in chosen {
-    for target in candidates[site].targets {
-      if not once.add(target) { twice.add(target) }
+  for at, site in chosen {
+    invariant every target: Int {
+      once.has(target) == any each in chosen[..at] { covers(candidates, each, target) }
     }
+
+    invariant every target: Int {
+      twice.has(target) == is_shared(candidates, chosen[..at], target)
+    }
+
+    twice.add_all(candidates[site].targets.intersection(once))
+    once.add_all(candidates[site].targets)
   }
 
   twice

@@ -166,6 +166,8 @@ fn check_rose(rose: [RoseWind]) {
       names.has(text) == any earlier in rose[..at] { as_seen(earlier.name) == text }
     }
 
+    invariant rose[..at].all_distinct(earlier => as_seen(earlier.name))
+
     add_name(edit names, "wind", as_seen(wind.name))
   }
 

@@ -29,6 +29,16 @@ spec fn is_uncatchable_in(plant: Plant, year: Year, wind: Int, leak: Int) -> Boo
   }
 }
 
+// Without this site, some leak would be uncovered in a wind where these sites cover it.
+spec fn is_needed(plant: Plant, year: Year, sites: [Int], site: Int) -> Bool {
+  any leak in 0..plant.leaks.size {
+    any wind in 0..year.winds.size {
+      is_covered_in(year, wind, sites, leak)
+        and not is_covered_in(year, wind, sites.filter(other => other != site), leak)
+    }
+  }
+}
+
 spec fn is_in_year(year: Year, trial: Trial) -> Bool {
   0 <= trial.wind < year.winds.size and 0 <= trial.run < year.winds[trial.wind].runs.size
 }
@@ -83,14 +93,7 @@ pub fn make_rose_plan(plant: Plant, year: Year) -> RosePlan uses nothing {
   }
 
   // Removing any chosen site would leave a leak uncovered in a wind where it was covered.
-  claim every site in result.sites {
-    any leak in 0..plant.leaks.size {
-      any wind in 0..year.winds.size {
-        is_covered_in(year, wind, result.sites, leak)
-          and not is_covered_in(year, wind, result.sites.filter(other => other != site), leak)
-      }
-    }
-  }
+  claim every site in result.sites { is_needed(plant, year, result.sites, site) }
 
   // The total is the cost of the chosen sites, and none is paid for twice.
   claim every site in result.sites { 0 <= site < plant.sites.size }
@@ -107,6 +110,20 @@ pub fn make_rose_plan(plant: Plant, year: Year) -> RosePlan uses nothing {
   weights: List<Weight> = trials.map(trial => year.winds[trial.wind].percent.units)
   candidates = parallel.filled_by(plant.sites.size, site => candidate_at(plant, year, trials, site))
   sites = cover.choose_sites(candidates, weights)
+  prove are_catchable_trials(plant, year, trials), are_weights(year, trials, weights)
+  prove are_candidates(plant, year, trials, candidates)
+  prove every leak in 0..plant.leaks.size {
+    every wind in 0..year.winds.size {
+      is_uncatchable_in(plant, year, wind, leak) or is_covered_in(year, wind, sites, leak)
+    }
+  } by {
+    catchable_is_covered(plant, year, trials, candidates, sites)
+  }
+
+  prove every site in sites { is_needed(plant, year, sites, site) } by {
+    needed_for_a_wind(plant, year, trials, candidates, sites, site)
+  }
+
   RosePlan { sites, total_cost: sites.sum(site => plant.sites[site].cost), uncatchable_in }
 }
 
@@ -134,14 +151,49 @@ fn uncatchable_winds(plant: Plant, year: Year, leak: Int) -> List<Int> {
   all_winds.filter(wind => year.winds[wind].runs.any(run => not run.is_detected(leak, all_sites)))
 }
 
+spec fn is_unlisted(year: Year, uncatchable_in: [List<Int>], trial: Trial) -> Bool {
+  is_in_year(year, trial)
+    and 0 <= trial.leak < uncatchable_in.size
+    and not uncatchable_in[trial.leak].has(trial.wind)
+}
+
+// The list has each unlisted trial that comes before this wind, run and leak, and no other.
+spec fn are_trials_before(
+  year: Year,
+  uncatchable_in: [List<Int>],
+  trials: [Trial],
+  wind: Int,
+  run: Int,
+  leak: Int,
+) -> Bool {
+  trials.all_distinct(trial => trial) and every trial: Trial {
+    trials.has(trial)
+      == (is_unlisted(year, uncatchable_in, trial)
+        and (trial.wind < wind
+          or (trial.wind == wind
+            and (trial.run < run or (trial.run == run and trial.leak < leak)))))
+  }
+}
+
 // A run's trials are kept together, so that looking them up in turn stays in that run's alarms.
 fn catchable_trials(year: Year, uncatchable_in: [List<Int>]) -> List<Trial> {
+  claim result.all_distinct(trial => trial)
+  claim every trial: Trial {
+    result.has(trial) == is_unlisted(year, uncatchable_in, trial)
+  }
+
   var trials = List<Trial>()
-  all_leaks = List.filled_by(uncatchable_in.size, leak => leak)
   for wind in 0..year.winds.size {
-    leaks = all_leaks.filter(leak => not uncatchable_in[leak].has(wind))
+    invariant are_trials_before(year, uncatchable_in, trials, wind, 0, 0)
+
     for run in 0..year.run_count {
-      for leak in leaks { trials.push(Trial { wind, run, leak }) }
+      invariant are_trials_before(year, uncatchable_in, trials, wind, run, 0)
+
+      for leak, listed in uncatchable_in {
+        invariant are_trials_before(year, uncatchable_in, trials, wind, run, leak)
+
+        if not listed.has(wind) { trials.push(Trial { wind, run, leak }) }
+      }
     }
   }
 
@@ -161,4 +213,83 @@ fn candidate_at(plant: Plant, year: Year, trials: [Trial], site: Int) -> Candida
   }
 
   Candidate { cost: plant.sites[site].cost, targets }
+}
+
+proof fn catchable_is_covered(
+  plant: Plant,
+  year: Year,
+  trials: [Trial],
+  candidates: [Candidate],
+  sites: [Int],
+) {
+  require are_catchable_trials(plant, year, trials), are_candidates(plant, year, trials, candidates)
+  require cover.is_complete(candidates, sites)
+  claim every leak in 0..plant.leaks.size {
+    every wind in 0..year.winds.size {
+      is_uncatchable_in(plant, year, wind, leak) or is_covered_in(year, wind, sites, leak)
+    }
+  }
+
+  prove every leak in 0..plant.leaks.size {
+    every wind in 0..year.winds.size {
+      every run in 0..year.winds[wind].runs.size {
+        if not is_uncatchable_in(plant, year, wind, leak) {
+          any site in sites { detects(year.winds[wind].runs[run], site, leak) }
+        }
+      }
+    }
+  } by {
+    trial_is_detected(plant, year, trials, candidates, sites, Trial { wind, run, leak })
+  }
+}
+
+proof fn trial_is_detected(
+  plant: Plant,
+  year: Year,
+  trials: [Trial],
+  candidates: [Candidate],
+  sites: [Int],
+  trial: Trial,
+) {
+  require are_catchable_trials(plant, year, trials), are_candidates(plant, year, trials, candidates)
+  require cover.is_complete(candidates, sites)
+  require is_in_year(year, trial), 0 <= trial.leak < plant.leaks.size
+  require not is_uncatchable_in(plant, year, trial.wind, trial.leak)
+  claim any site in sites { is_detected_by(year, trial, site) }
+
+  prove trials.has(trial)
+
+  if trials.find(trial) is some(at) {
+    prove any site in 0..plant.sites.size { is_detected_by(year, trial, site) }
+    prove any site in 0..plant.sites.size { candidates[site].targets.has(at) }
+    prove any site in sites { cover.covers(candidates, site, at) }
+  }
+}
+
+proof fn needed_for_a_wind(
+  plant: Plant,
+  year: Year,
+  trials: [Trial],
+  candidates: [Candidate],
+  sites: [Int],
+  site: Int,
+) {
+  require are_catchable_trials(plant, year, trials), are_candidates(plant, year, trials, candidates)
+  require cover.is_selection(candidates, sites),
+    cover.is_complete(candidates, sites),
+    cover.is_needed(candidates, sites, site)
+  claim is_needed(plant, year, sites, site)
+
+  catchable_is_covered(plant, year, trials, candidates, sites)
+  prove every at in candidates[site].targets {
+    if every other in sites { other == site or not cover.covers(candidates, other, at) } {
+      is_needed(plant, year, sites, site)
+    }
+  } by {
+    trial = trials[at]
+    prove trials.has(trial)
+    prove is_covered_in(year, trial.wind, sites, trial.leak)
+    prove every other in sites { other == site or not is_detected_by(year, trial, other) }
+    prove not is_covered_in(year, trial.wind, sites.filter(other => other != site), trial.leak)
+  }
 }

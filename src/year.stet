@@ -31,9 +31,11 @@ pub fn simulate_year(plant: Plant, rose: Rose, run_count: RunCount, seed: u64) -
 
 // The leak's exact percentage for these sites, in hundredths, times the number of runs.
 spec fn weight_detected(year: Year, sites: [Int], leak: Int) -> Int {
-  year.winds.sum(wind => {
-    wind.percent.units * wind.runs.count(run => any site in sites { detects(run, site, leak) })
-  })
+  year.winds.sum(wind => weight_in(wind, sites, leak))
+}
+
+spec fn weight_in(wind: WindRuns, sites: [Int], leak: Int) -> Int {
+  wind.percent.units * wind.runs.count(run => any site in sites { detects(run, site, leak) })
 }
 
 // The percent is never more than `hundredths / divisor`, and is less than a hundredth below it.
@@ -76,10 +78,28 @@ fn Year.weights_so_far(self, sites: [Int], leak: Int) -> List<Int> {
   claim every at, weight in result { weight == weight_detected(self, sites[..at + 1], leak) }
 
   var weights = List.filled(sites.size, 0)
-  for wind in @winds {
+  for done, wind in @winds {
+    invariant weights.size == sites.size,
+      every at, weight in weights {
+        weight == @winds[..done].sum(each => weight_in(each, sites[..at + 1], leak))
+      }
+
+    spec before = weights
     firsts =
       wind.runs.map(run => sites.find_where(site => run.alarm_second(leak, site) is not none))
     for at in 0..sites.size {
+      invariant weights.size == sites.size,
+        every row, weight in weights {
+          weight == before[row] + if row < at { weight_in(wind, sites[..row + 1], leak) } else { 0 }
+        }
+
+      prove every number, run in wind.runs {
+        (firsts[number] is some(found) and found <= at)
+          == any site in sites[..at + 1] { detects(run, site, leak) }
+      }
+
+      prove firsts.count(first => first is some(found) and found <= at)
+        == wind.runs.count(run => any site in sites[..at + 1] { detects(run, site, leak) })
       weights[at] += wind.percent.units
         * firsts.count(first => first is some(found) and found <= at)
     }
