@@ -353,6 +353,7 @@ spec fn is_shared(candidates: [Candidate], chosen: [Int], target: Int) -> Bool {
   }
 }
 
+// Returns the targets that two or more of the chosen sites cover.
 fn covered_twice(candidates: [Candidate], chosen: [Int]) -> Set<Int> {
   proved require is_selection(candidates, chosen)
   claim every target: Int { result.has(target) == is_shared(candidates, chosen, target) }

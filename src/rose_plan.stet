@@ -110,8 +110,6 @@ pub fn make_rose_plan(plant: Plant, year: Year) -> RosePlan uses nothing {
   weights: List<Weight> = trials.map(trial => year.winds[trial.wind].percent.units)
   candidates = parallel.filled_by(plant.sites.size, site => candidate_at(plant, year, trials, site))
   sites = cover.choose_sites(candidates, weights)
-  prove are_catchable_trials(plant, year, trials), are_weights(year, trials, weights)
-  prove are_candidates(plant, year, trials, candidates)
   prove every leak in 0..plant.leaks.size {
     every wind in 0..year.winds.size {
       is_uncatchable_in(plant, year, wind, leak) or is_covered_in(year, wind, sites, leak)
@@ -184,11 +182,7 @@ fn catchable_trials(year: Year, uncatchable_in: [List<Int>]) -> List<Trial> {
 
   var trials = List<Trial>()
   for wind in 0..year.winds.size {
-    invariant are_trials_before(year, uncatchable_in, trials, wind, 0, 0)
-
     for run in 0..year.run_count {
-      invariant are_trials_before(year, uncatchable_in, trials, wind, run, 0)
-
       for leak, listed in uncatchable_in {
         invariant are_trials_before(year, uncatchable_in, trials, wind, run, leak)
 
@@ -257,12 +251,9 @@ proof fn trial_is_detected(
   require not is_uncatchable_in(plant, year, trial.wind, trial.leak)
   claim any site in sites { is_detected_by(year, trial, site) }
 
-  prove trials.has(trial)
-
+  // Some site detects the trial, so it's a target, and the chosen sites cover every target.
   if trials.find(trial) is some(at) {
     prove any site in 0..plant.sites.size { is_detected_by(year, trial, site) }
-    prove any site in 0..plant.sites.size { candidates[site].targets.has(at) }
-    prove any site in sites { cover.covers(candidates, site, at) }
   }
 }
 
@@ -287,8 +278,6 @@ proof fn needed_for_a_wind(
     }
   } by {
     trial = trials[at]
-    prove trials.has(trial)
-    prove is_covered_in(year, trial.wind, sites, trial.leak)
     prove every other in sites { other == site or not is_detected_by(year, trial, other) }
     prove not is_covered_in(year, trial.wind, sites.filter(other => other != site), trial.leak)
   }

@@ -98,8 +98,6 @@ fn Year.weights_so_far(self, sites: [Int], leak: Int) -> List<Int> {
           == any site in sites[..at + 1] { detects(run, site, leak) }
       }
 
-      prove firsts.count(first => first is some(found) and found <= at)
-        == wind.runs.count(run => any site in sites[..at + 1] { detects(run, site, leak) })
       weights[at] += wind.percent.units
         * firsts.count(first => first is some(found) and found <= at)
     }
