@@ -133,20 +133,43 @@ pub fn choose_sites(candidates: [Candidate], weights: [Weight]) -> List<Int> {
   spec picks = chosen
   spec var drops = List<Int>()
 
+  var counts = List.filled(weights.size, 0)
+  for at, site in chosen {
+    invariant are_counts(candidates, chosen[..at], counts)
+
+    candidates[site].add_to_counts(edit counts, 1)
+  }
+
   // Later choices can cover all that an earlier one did.
-  while costliest_redundant(candidates, chosen) is some(redundant) {
+  while costliest_redundant(candidates, chosen, counts) is some(redundant) {
     // Sites are dropped one at a time, so two that stand in for each other never both go.
     invariant is_selection(candidates, chosen), is_complete(candidates, chosen)
     invariant chosen == without(picks, drops), are_drops_in_turn(candidates, picks, drops)
     invariant drops.size + chosen.size <= picks.size,
       every site in drops { 0 <= site < candidates.size }
 
+    invariant are_counts(candidates, chosen, counts)
+
+    prove every target in 0..counts.size {
+      site_count(candidates, chosen.filter(other => other != redundant), target)
+        == counts[target] - if covers(candidates, redundant, target) { 1 } else { 0 }
+    } by {
+      count_without(candidates, chosen, redundant, target)
+    }
+
+    proof complete_without(candidates, chosen, redundant)
     chosen.retain(site => site != redundant)
+    candidates[redundant].add_to_counts(edit counts, -1)
     proof drop_one_more(picks, drops, redundant)
     spec drops += [redundant]
   }
 
   chosen
+}
+
+proof fn complete_without(candidates: [Candidate], chosen: [Int], dropped: Int) {
+  require is_complete(candidates, chosen), not is_needed(candidates, chosen, dropped)
+  claim is_complete(candidates, chosen.filter(site => site != dropped))
 }
 
 proof fn drop_one_more(picks: [Int], drops: [Int], dropped: Int) {
@@ -327,8 +350,8 @@ fn best_buy(
 }
 
 // Of two redundant sites that cost the same, this returns the one that was chosen first.
-fn costliest_redundant(candidates: [Candidate], chosen: [Int]) -> Int? {
-  proved require is_selection(candidates, chosen)
+fn costliest_redundant(candidates: [Candidate], chosen: [Int], counts: [Int]) -> Int? {
+  proved require is_selection(candidates, chosen), are_counts(candidates, chosen, counts)
   claim if result is some(site) {
     chosen.has(site) and not is_needed(candidates, chosen, site)
   } else {
@@ -337,40 +360,64 @@ fn costliest_redundant(candidates: [Candidate], chosen: [Int]) -> Int? {
 
   claim if result is some(site) { is_next_to_drop(candidates, chosen, site) }
 
-  shared = covered_twice(candidates, chosen)
-  redundant = chosen.filter(site => shared.has_all(candidates[site].targets))
-  prove every site in chosen {
-    shared.has_all(candidates[site].targets) == not is_needed(candidates, chosen, site)
-  }
-
+  redundant = chosen.filter(site => is_redundant(candidates, chosen, counts, site))
   prove redundant == chosen.filter(each => not is_needed(candidates, chosen, each))
   redundant.max_by(site => candidates[site].cost)
 }
 
-spec fn is_shared(candidates: [Candidate], chosen: [Int], target: Int) -> Bool {
-  any a in chosen {
-    covers(candidates, a, target) and any b in chosen { a != b and covers(candidates, b, target) }
+spec fn site_count(candidates: [Candidate], chosen: [Int], target: Int) -> Int {
+  chosen.count(site => covers(candidates, site, target))
+}
+
+// Each target's count is the number of chosen sites that cover it.
+spec fn are_counts(candidates: [Candidate], chosen: [Int], counts: [Int]) -> Bool {
+  (every candidate in candidates {
+    every target in candidate.targets { 0 <= target < counts.size }
+  }) and every target, count in counts { count == site_count(candidates, chosen, target) }
+}
+
+fn Candidate.add_to_counts(self, edit counts: List<Int>, change: Int) {
+  claim counts.size == old counts.size
+  claim every target, count in counts {
+    count == (old counts)[target] + if @targets.has(target) { change } else { 0 }
+  }
+
+  for target in @targets {
+    invariant counts.size == old counts.size,
+      every at, count in counts {
+        count == (old counts)[at] + if @targets.has(at) and not _rest.has(at) { change } else { 0 }
+      }
+
+    counts[target] += change
   }
 }
 
-// Returns the targets that two or more of the chosen sites cover.
-fn covered_twice(candidates: [Candidate], chosen: [Int]) -> Set<Int> {
-  proved require is_selection(candidates, chosen)
-  claim every target: Int { result.has(target) == is_shared(candidates, chosen, target) }
+proof fn count_without(candidates: [Candidate], chosen: [Int], site: Int, target: Int) {
+  require is_selection(candidates, chosen), chosen.has(site)
+  claim site_count(candidates, chosen.filter(other => other != site), target)
+    == site_count(candidates, chosen, target) - if covers(candidates, site, target) { 1 } else { 0 }
+}
 
-  var once = Set<Int>(), twice = Set<Int>()
-  for at, site in chosen {
-    invariant every target: Int {
-      once.has(target) == any each in chosen[..at] { covers(candidates, each, target) }
-    }
+proof fn count_shows_sharing(candidates: [Candidate], chosen: [Int], site: Int, target: Int) {
+  require is_selection(candidates, chosen), chosen.has(site), covers(candidates, site, target)
+  claim (site_count(candidates, chosen, target) > 1)
+    == any other in chosen { other != site and covers(candidates, other, target) }
 
-    invariant every target: Int {
-      twice.has(target) == is_shared(candidates, chosen[..at], target)
-    }
+  count_without(candidates, chosen, site, target)
+}
 
-    twice.add_all(candidates[site].targets.intersection(once))
-    once.add_all(candidates[site].targets)
+fn is_redundant(candidates: [Candidate], chosen: [Int], counts: [Int], site: Int) -> Bool {
+  proved require is_selection(candidates, chosen),
+    are_counts(candidates, chosen, counts),
+    chosen.has(site)
+  claim result == not is_needed(candidates, chosen, site)
+
+  prove every target in candidates[site].targets {
+    (counts[target] > 1)
+      == any other in chosen { other != site and covers(candidates, other, target) }
+  } by {
+    count_shows_sharing(candidates, chosen, site, target)
   }
 
-  twice
+  candidates[site].targets.all(target => counts[target] > 1)
 }
