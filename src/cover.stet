@@ -398,14 +398,6 @@ proof fn count_without(candidates: [Candidate], chosen: [Int], site: Int, target
     == site_count(candidates, chosen, target) - if covers(candidates, site, target) { 1 } else { 0 }
 }
 
-proof fn count_shows_sharing(candidates: [Candidate], chosen: [Int], site: Int, target: Int) {
-  require is_selection(candidates, chosen), chosen.has(site), covers(candidates, site, target)
-  claim (site_count(candidates, chosen, target) > 1)
-    == any other in chosen { other != site and covers(candidates, other, target) }
-
-  count_without(candidates, chosen, site, target)
-}
-
 fn is_redundant(candidates: [Candidate], chosen: [Int], counts: [Int], site: Int) -> Bool {
   proved require is_selection(candidates, chosen),
     are_counts(candidates, chosen, counts),
@@ -415,8 +407,6 @@ fn is_redundant(candidates: [Candidate], chosen: [Int], counts: [Int], site: Int
   prove every target in candidates[site].targets {
     (counts[target] > 1)
       == any other in chosen { other != site and covers(candidates, other, target) }
-  } by {
-    count_shows_sharing(candidates, chosen, site, target)
   }
 
   candidates[site].targets.all(target => counts[target] > 1)
