@@ -52,6 +52,7 @@ the winds in which that leak is uncatchable:
   is taken of the leaks' exact percentages, and rounded down once.
 - Two leaks can't share a name, and nor can two sites or two winds. A name can't be blank or hold
   control characters. Leaks and sites may share a cell, and either list may be empty.
+- A percent, like a cost, may be written in quotes.
 - A `wind` or `winds` of `null` is refused, and doesn't count as left out.
 - Names are the same if they differ only in spaces at their ends, in the kind or number of spaces
   between words, in invisible characters, or in how an accent is encoded. Case counts.

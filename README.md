@@ -2,7 +2,8 @@
 
 Plans where to mount gas detectors in a chemical plant. It simulates each candidate leak under many
 wandering winds, records which sites alarm before the deadline, and chooses sites greedily by
-coverage per cost. A site *catches* a leak if it alarms in time in every run.
+coverage per cost. It plans for one average wind, or for a [wind rose](#planning-for-a-wind-rose).
+With one `wind`, a site *catches* a leak if it alarms in time in every run.
 
     stet build
     tmp/main examples/tank_farm.json
@@ -31,13 +32,67 @@ prints
 The last table counts the runs in which the leak was detected in time: by any of the plan's
 detectors, by any site if all were fitted, and by the best single site.
 
-`--runs N` sets the number of winds (100), and `--seed N` chooses them (1). With no file, the plant
-is read from standard input. The exit code is 0 if every leak is covered, 1 if some can't be caught,
-2 for bad input, and 3 if the report couldn't be written.
+`--runs N` sets the number of runs for each wind (100), and `--seed N` chooses how they wander (1).
+With no file, the plant is read from standard input. The exit code is 0 if every leak is covered, 1
+if some can't be caught, 2 for bad input, and 3 if the report couldn't be written.
+
+## Planning for a wind rose
+For one plan that serves the whole year, give `winds` in place of `wind`, as
+[examples/tank_farm_rose.json](examples/tank_farm_rose.json) does:
+
+    "winds": [
+      { "name": "west", "percent": 55, "from_degrees": 270, "speed_m_per_s": 2.5, "wander_degrees": 25, "stability": "C" },
+      { "name": "light west", "percent": 25.5, "from_degrees": 265, "speed_m_per_s": 1.5 },
+      { "name": "east", "percent": 15, "from_degrees": 90, "speed_m_per_s": 3, "wander_degrees": 10 }
+    ]
+
+That plant's report is
+
+    Simulated 100 runs per wind with seed 1.
+    Winds: 3, making up 95.50% of the year.
+
+    Plan: 6 detectors, total cost 4,650.00
+      Site        Column  Row      Cost  Cost so far  Detected so far  Needed for
+      east fence      32   25    650.00       650.00           41.36%  sample tap
+      lamp post       18    6    750.00     1,400.00           57.46%  loading arm
+      pipe rack       19   18  1,400.00     2,800.00           78.54%  tank A, tank B, pump seal
+      truck gate       2    6    550.00     3,350.00           81.54%  loading arm
+      west fence       0   19    700.00     4,050.00           87.51%  tank A
+      north gate      30   28    600.00     4,650.00           89.47%  sample tap
+
+    Covered leaks: 2 of 5
+      Leak         Deadline  Slowest alarm  In wind
+      tank A           60 s           33 s  light west
+      loading arm      60 s           33 s  light west
+
+    Leaks that can't be caught in every wind: 3
+      Leak        Deadline  By the plan  By all sites  Uncatchable in
+      tank B          60 s       80.50%        80.50%  east
+      pump seal       30 s       95.35%        95.35%  east
+      sample tap      60 s       80.50%        80.50%  east
+
+Each wind gets the runs that it would get as the only `wind`, and a run weighs its wind's percent
+divided by the number of runs. With `winds`, detectors may share a leak. It's *covered in a wind* if
+each of that wind's runs is detected in time by some chosen site, not necessarily the same one. It's
+*uncatchable in a wind* if no site at all detects one of the runs. Nothing is bought for it in that
+wind, but it's still covered in its others. Sites are chosen by the weight that they add per cost.
+
+**A rose of one wind allows sharing.** Give the first example's wind as a rose of 100%, and two
+detectors share the sample tap, which no one site can catch.
+
+- A leak's percentage is the weight of the runs in which any of the sites detects it in time, even
+  in a wind where it's uncatchable. The part of the year that no wind lists counts as missed.
+  Percentages are rounded down.
+- The sites are in the order of choosing. "Cost so far" and "Detected so far", the mean of all the
+  leaks' percentages, are for that site and those above it, and show what a smaller budget buys.
+  "Needed for" names the leaks that would lose a covered wind without the site.
+- "Covered leaks" are covered in every wind. "Slowest alarm" is the latest, over all runs, of the
+  plan's first alarm, and "In wind" is its wind, or the first listed if there's a tie.
+- Any other leak is in the last table, and makes the exit code 1.
 
 ## Describing a plant
-A plant is a JSON file like [examples/tank_farm.json](examples/tank_farm.json). Unknown fields are
-refused.
+A plant is a JSON file like [examples/tank_farm.json](examples/tank_farm.json). It has exactly one
+of `wind` and `winds`. Unknown fields are refused.
 
 | Field | Meaning |
 |-|-|
@@ -47,6 +102,7 @@ refused.
 | `wind.wander_degrees` | The most that it strays to either side, 0 to 180 (default 20) |
 | `wind.wander_period_s` | About how long it takes to swing there and back, at least 1 (default 60) |
 | `wind.stability` | Pasquill's class, `"A"` (sunny, well mixed) to `"F"` (still night) (default `"D"`) |
+| `winds` | One or more winds. Each has the fields of `wind`, a `name` and a `percent` of the year, which is above 0 with up to two decimals. The percents total at most 100 |
 | `alarm_mg_per_m3` | A detector alarms at this concentration or more |
 | `deadline_s` | Whole seconds from the start of a leak, at least 2 |
 | `leaks` | Each has a `name`, a `cell`, a `rate_g_per_s`, and may have its own `deadline_s` |
@@ -58,12 +114,23 @@ Leaks and detectors are at the middle of their cells.
 ## The model and its limits
 The gas is a trail of Gaussian puffs that spread by Briggs's open-country formulas. The ground is
 flat and has no buildings, leaks and detectors are at ground level, and the gas is as dense as air.
-The formulas are poor in winds below about 1 m/s. A plan holds for the winds that were simulated,
-which all wander around one average direction. Greedy choice doesn't always find the cheapest plan.
+Greedy choice doesn't always find the cheapest plan.
+
+- With `wind`, one and the same site has to catch a leak in all runs, and the plan holds for that
+  one average direction.
+- "Covered" speaks of the simulated runs alone. Another seed or more runs may give another plan, and
+  a real wind may do what none of them did.
+- A detector in a leak's cell is at the leak, however wide the cell is.
+- These are accepted without a warning: winds below about 1 m/s, where the formulas are poor; names
+  that differ only by letters that look alike, such as a Latin and a Cyrillic A; and so many runs or
+  so long a deadline that the work takes hours.
 
 The time grows with leaks × sites × deadline × runs. On four cores, 100 runs with a 120 s deadline
 take 4 s for 100 leaks and 500 sites, and 72 s and 400 MB for 500 leaks and 2,000 sites. The
 memory grows with the number of alarms, and was 1.3 GB at that size with large leaks close together.
+
+A rose multiplies the time and the memory by about its number of winds. On five large plants, eight
+winds took 8 to 10 times as long as one. With 100 leaks and 500 sites, it was 18 s against 2.2 s.
 
 ## What's proved, and what's tested
 The proofs are about runs of the program that finish. They don't rule out a crash, running out of
@@ -75,8 +142,9 @@ memory, or a very long wait.
 - A reading is that leak's rate times the model's concentration at the site's place, in that run's
   wind at that second. The proof stops there: it takes the wind and the concentration from the same
   code as the simulation does, so whether those are right is only tested.
+- Each wind of a rose gets exactly the runs that the simulation gives that wind alone.
 
-**Proved of every plan,** for whatever alarms are recorded:
+**Proved of every plan for one `wind`,** for whatever alarms are recorded:
 - In every run, each leak is detected by a chosen site, unless it's on the list of leaks that no
   site can catch. A leak is on that list exactly when no site, chosen or not, catches it.
 - A leak is covered exactly when a chosen site catches it.
@@ -87,12 +155,24 @@ memory, or a very long wait.
   the most new leaks per cost, and each dropped site was the costliest that was redundant at the
   time. Ties are broken as NOTES.md says.
 
-**Proved of the input.** In an accepted plant, the leaks have different names, the sites have
-different names, all of them are on the grid, and the costs can be added up. The checks for those
-refuse nothing else. Which spellings count as the same name is only tested.
+**Proved of every plan for `winds`,** for whatever alarms are recorded:
+- In every run, each leak is detected by a chosen site, unless it's listed as uncatchable in that
+  wind. It's listed exactly when all the sites together miss a run there.
+- Removing any chosen site would leave some leak uncovered in a wind where it was covered.
+- The total is the sum of the chosen sites' costs, and no site is chosen twice.
+- The sites are the greedy picks, less those that were then dropped, as above. Each pick had the
+  most new weight per cost, leaving out the winds in which a leak is uncatchable.
+- A leak's percentage for some sites, and the mean for each site with those above it, are the exact
+  values rounded down, so neither is overstated. That the report asks for the right sites and leak,
+  and prints the answer in the right place, is only tested.
 
-**Checked at run time:** each field's range and the form of each name, as they're read, and any
-index or sum that the compiler couldn't show to be safe.
+**Proved of the input.** In an accepted plant, the leaks have different names, and so do the sites
+and the winds. The leaks and sites are on the grid, the costs can be added up, and the percents
+total at most 100. The checks for those refuse nothing else. Which spellings count as the same name
+is only tested.
+
+**Checked at run time:** each field's range, the form of each name, and that there's exactly one of
+`wind` and `winds`, as they're read, and any index or sum that the compiler couldn't show to be safe.
 
 **Only tested:**
 - The wind: its bearing, speed, swing and smoothness, and that it swings there and back about once
@@ -102,6 +182,7 @@ index or sum that the compiler couldn't show to be safe.
   plume is within 5% of the textbook's there. In a wandering wind, the middle of a minute-old plume
   is within 5% of a much finer model's. Nothing is compared with measurements of real gas.
 - Reading the JSON and the options, and passing them to the simulation and the planner.
-- The printed report, which is compared with a simple model, and the exit code.
+- Both printed reports, which are compared with simple models, and the exit code. For a rose, that
+  includes "Cost so far", "Needed for", the slowest alarms, and which table each leak is in.
 - That a seed gives the same plan again, on one core or on all of them. The compiler checks that
   simulating and planning use no clock or other input.

@@ -26,6 +26,9 @@ diff "$examples/tank_farm.txt" out
 expect_exit 1 env STET_CORES=1 "$PROGRAM" "$examples/tank_farm.json"
 diff "$examples/tank_farm.txt" out
 
+expect_exit 1 "$PROGRAM" "$examples/tank_farm_rose.json"
+diff "$examples/tank_farm_rose.txt" out
+
 # No machine has room for this many runs.
 expect_exit 102 "$PROGRAM" "$examples/tank_farm.json" --runs 9223372036854775807
 expect_text err 'ran out of memory'
