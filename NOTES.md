@@ -1,7 +1,12 @@
 # Notes
 
 ## Open questions
-None.
+- **What should happen when only a site to avoid can catch a leak?** The ticket says to plan from
+  the other sites, but then the leak would be neither detected nor truly uncatchable, against
+  SPEC.md and rules 6, 7 and 11. So in just that case a marked site is chosen, as a last resort
+  (rule 14). If a mark should forbid a site outright, those rules and the last table have to change.
+- **Should the report point out a marked site that's in the plan?** It doesn't, since the ticket
+  adds only one line and keeps the tables' layout.
 
 ## Rules that must always hold
 For every plant:
@@ -10,7 +15,7 @@ For every plant:
 2. The total cost is the sum of the chosen sites' costs, and no site is paid for twice.
 3. The same plant, number of runs and seed give the same plan.
 4. The plan's sites are the greedy picks by gain per cost, compared exactly, less those dropped as
-   redundant.
+   redundant. A site to avoid is only picked once no other site gains anything.
 5. Each leak is listed once, as covered or in the last table.
 
 With `wind`, one and the same site has to catch a leak in all runs, and a site's gain is the number
@@ -33,6 +38,14 @@ the winds in which that leak is uncatchable:
 13. No percentage is overstated. Each is exact and then rounded down, and the part of the year that
     no wind lists counts as missed.
 
+With sites to avoid, which still count as sites in all the rules above:
+
+14. A site to avoid is never chosen to save money. Each one in the plan is the only chosen site to
+    catch some leak that no unmarked site catches. With `winds`, it's the only one to detect some
+    run that no unmarked site detects, in a wind where that leak is covered.
+15. A mark changes nothing in the simulated runs, and a plant that marks no site gets the report
+    that it would if there were no such field.
+
 ## Other rules
 - Detectors take a reading once a second, and alarm on a single reading. An alarm at exactly the
   deadline is too late.
@@ -42,9 +55,12 @@ the winds in which that leak is uncatchable:
 - The air moves in straight steps of at most a second, and at least 60 to a wander period.
 - The grid's edge doesn't stop the gas, which may drift out and come back.
 - Of two sites with the same gain per cost, the one with more gain is chosen, and then the one
-  that's listed first. A free site comes before any other, if it gains anything.
-- After the greedy choice, redundant sites are dropped one at a time, the costliest first, and of
-  equal costs the one that was chosen first. The rest are printed in the order of choosing.
+  that's listed first. A free site comes before any other, if it gains anything. But sites to avoid
+  come after all the others, even if they're free, and rank among themselves in the same way.
+- After the greedy choice, redundant sites are dropped one at a time: sites to avoid before the
+  others, then the costliest first, and of equal costs the one that was chosen first. So an unmarked
+  site is dropped if a marked one that has to stay does its job. The rest are printed in the order
+  of choosing.
 - With `wind`, if several chosen sites catch a leak, the report names the one whose slowest alarm is
   soonest, and of those the one that was chosen first. Of equally good sites for a leak that none
   can catch, it names the one that's listed first.
