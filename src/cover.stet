@@ -5,8 +5,8 @@ import ./plant { Cost }
 // How much covering a target is worth.
 pub type Weight = Int where it >= 1
 
-// A site's cost, and the targets that it covers by itself.
-pub data Candidate { cost: Cost, targets: Set<Int> }
+// A site's cost, the targets that it covers by itself, and whether it's only a last resort.
+pub data Candidate { cost: Cost, targets: Set<Int>, avoid: Bool = false }
 
 pub spec fn covers(candidates: [Candidate], site: Int, target: Int) -> Bool {
   0 <= site < candidates.size and candidates[site].targets.has(target)
@@ -121,7 +121,7 @@ pub spec fn is_greedy_choice(candidates: [Candidate], weights: [Weight], sites: 
 }
 
 // Returns sites that together cover every target that any candidate does, in the order of choosing.
-// None of them can be left out.
+// None of them can be left out, and one to avoid is only there for a target that needs such a site.
 pub fn choose_sites(candidates: [Candidate], weights: [Weight]) -> List<Int> {
   proved require are_weighed(candidates, weights)
   claim is_selection(candidates, result)
@@ -141,7 +141,7 @@ pub fn choose_sites(candidates: [Candidate], weights: [Weight]) -> List<Int> {
   }
 
   // Later choices can cover all that an earlier one did.
-  while costliest_redundant(candidates, chosen, counts) is some(redundant) {
+  while next_to_drop(candidates, chosen, counts) is some(redundant) {
     // Sites are dropped one at a time, so two that stand in for each other never both go.
     invariant is_selection(candidates, chosen), is_complete(candidates, chosen)
     invariant chosen == without(picks, drops), are_drops_in_turn(candidates, picks, drops)
@@ -212,11 +212,15 @@ fn choose_greedily(candidates: [Candidate], weights: [Weight]) -> List<Int> {
 }
 
 // What buying a site would add: the weight of the targets that aren't covered yet, and its cost.
-data Offer { gain: Int, cost: Cost }
+data Offer { gain: Int, cost: Cost, avoid: Bool }
 
 // Compares gain per cost by cross-multiplying, which is exact and ranks a free site first. Of two
-// equal ratios the larger gain wins, since that takes fewer detectors.
+// equal ratios the larger gain wins, since that takes fewer detectors. But at any price, a site to
+// avoid loses to another that gains something.
 fn Offer.beats(self, other: Offer) -> Bool {
+  if @avoid and not other.avoid { return @gain > 0 and other.gain == 0 }
+  if other.avoid and not @avoid { return @gain > 0 }
+
   mine = i128(@gain) * i128(other.cost.units)
   theirs = i128(other.gain) * i128(@cost.units)
   mine > theirs or (mine == theirs and @gain > other.gain)
@@ -231,7 +235,7 @@ fn Candidate.offer(self, weights: [Weight], covered: Set<Int>) -> Offer {
     if not covered.has(target) { gain += weights[target] }
   }
 
-  Offer { gain, cost: @cost }
+  Offer { gain, cost: @cost, avoid: @avoid }
 }
 
 spec fn new_weight(candidate: Candidate, weights: [Weight], covered: Set<Int>) -> Int {
@@ -307,7 +311,7 @@ fn best_buy(
   }
 
   // Any gain at all beats this first offer.
-  var best: Int? = none, best_offer = Offer { gain: 0, cost: 0 }
+  var best: Int? = none, best_offer = Offer { gain: 0, cost: 0, avoid: false }
   for site, candidate in candidates {
     invariant are_ceilings(candidates, weights, covered, ceilings)
     invariant if best is some(index) {
@@ -316,7 +320,7 @@ fn best_buy(
         and best_offer.gain == new_weight(candidates[index], weights, covered)
         and best_offer.cost == candidates[index].cost
     } else {
-      best_offer == Offer { gain: 0, cost: 0 }
+      best_offer == Offer { gain: 0, cost: 0, avoid: false }
         and every other in candidates[..site] { new_weight(other, weights, covered) == 0 }
     }
 
@@ -337,7 +341,8 @@ fn best_buy(
       }
     }
 
-    if not Offer { gain: ceilings[site], cost: candidate.cost }.beats(best_offer) { continue }
+    at_most = Offer { gain: ceilings[site], cost: candidate.cost, avoid: candidate.avoid }
+    if not at_most.beats(best_offer) { continue }
     offer = candidate.offer(weights, covered)
     ceilings[site] = offer.gain
     if offer.beats(best_offer) {
@@ -349,8 +354,11 @@ fn best_buy(
   best
 }
 
-// Of two redundant sites that cost the same, this returns the one that was chosen first.
-fn costliest_redundant(candidates: [Candidate], chosen: [Int], counts: [Int]) -> Int? {
+// Returns the costliest redundant site, and of equal costs the one that was chosen first.
+//
+// Sites to avoid go before all others. If a dearer site went first, one of them could be left to do
+// its job, and so would be in the plan only to save money.
+fn next_to_drop(candidates: [Candidate], chosen: [Int], counts: [Int]) -> Int? {
   proved require is_selection(candidates, chosen), are_counts(candidates, chosen, counts)
   claim if result is some(site) {
     chosen.has(site) and not is_needed(candidates, chosen, site)
@@ -362,7 +370,7 @@ fn costliest_redundant(candidates: [Candidate], chosen: [Int], counts: [Int]) ->
 
   redundant = chosen.filter(site => is_redundant(candidates, chosen, counts, site))
   prove redundant == chosen.filter(each => not is_needed(candidates, chosen, each))
-  redundant.max_by(site => candidates[site].cost)
+  redundant.max_by(site => (candidates[site].avoid, candidates[site].cost))
 }
 
 spec fn site_count(candidates: [Candidate], chosen: [Int], target: Int) -> Int {

@@ -1,5 +1,7 @@
 fn site(cost: Cost, leaks: [Int]) -> Candidate { Candidate { cost, targets: Set.of(leaks) } }
 
+fn avoided(cost: Cost, leaks: [Int]) -> Candidate { Candidate { ..site(cost, leaks), avoid: true } }
+
 const equal: List<Weight> = [1, 1, 1, 1, 1]
 
 test "the most leaks per cost comes first, and not the most leaks or the lowest cost" {
@@ -59,10 +61,35 @@ test "a tie goes to the site that covers more weight, and not more targets" {
   expect choose_sites([site(0, [0, 1]), site(0, [2])], [1, 1, 5]) == [1, 0]
 }
 
+test "a site to avoid is passed over, though it's free and covers everything" {
+  expect choose_sites([avoided(0, [1, 2, 3]), site(900, [1]), site(900, [2, 3])], equal) == [2, 1]
+  expect choose_sites([site(900, [1]), site(900, [2, 3]), avoided(0, [1, 2, 3])], equal) == [1, 0]
+}
+
+test "a site to avoid is the last resort for a target that no other site covers" {
+  expect choose_sites([avoided(0, [1]), site(900, [2]), site(0, [])], equal) == [1, 0]
+  expect choose_sites([avoided(0, [])], equal).is_empty()
+}
+
+test "sites to avoid are ranked by just the targets that the others can't cover" {
+  candidates = [avoided(10, [1, 2, 3, 4]), avoided(9, [4]), site(900, [0, 1, 2, 3])]
+  expect choose_sites(candidates, equal) == [2, 1]
+}
+
+test "a site is dropped if one to avoid has to stay, and does its job" {
+  expect choose_sites([site(1, [1]), avoided(900, [1, 2])], equal) == [1]
+}
+
+test "a site to avoid isn't kept so that a dearer one can be dropped" {
+  candidates = [site(900, [1]), avoided(1, [1, 2]), avoided(10, [2, 3])]
+  expect choose_greedily(candidates, equal) == [0, 1, 2]
+  expect choose_sites(candidates, equal) == [0, 2]
+}
+
 // In the model, a site is a small price and one bit for each of eight leaks.
 type Price = Int where 0 <= it <= 12
 type SmallWeight = Int where 1 <= it <= 4
-data ModelSite { price: Price, leaks: u8 }
+data ModelSite { price: Price, leaks: u8, avoid: Bool }
 
 fn leaks_in(bits: u8) -> List<Int> {
   List.filled_by(8, leak => leak).filter(leak => ((bits >> leak) & 1) == 1)
@@ -77,19 +104,19 @@ fn union_of(sites: [ModelSite], chosen: [Int]) -> u8 {
 fn model_choice(sites: [ModelSite], weights: [Weight]) -> List<Int> {
   var chosen = List<Int>()
   loop {
-    var ranking = List<(F64, Int, Int)>()
+    var ranking = List<(Bool, F64, Int, Int)>()
     for index, candidate in sites {
       gain = leaks_in(candidate.leaks & ~union_of(sites, chosen)).sum(leak => weights[leak])
       if gain > 0 {
-        ranking.push((F64(candidate.price) / F64(gain), -gain, index))
+        ranking.push((candidate.avoid, F64(candidate.price) / F64(gain), -gain, index))
       }
     }
 
     best = ranking.min_by(rank => rank) else break
-    chosen.push(best.2)
+    chosen.push(best.3)
   }
 
-  for index in chosen.sorted_by(position => -sites[position].price) {
+  for index in chosen.sorted_by(position => (not sites[position].avoid, -sites[position].price)) {
     others = chosen.filter(other => other != index)
     if union_of(sites, others) == union_of(sites, chosen) { chosen = others }
   }
@@ -97,9 +124,15 @@ fn model_choice(sites: [ModelSite], weights: [Weight]) -> List<Int> {
   chosen
 }
 
-test "the choice matches a simple model" (sites: List<ModelSite>, drawn: [SmallWeight; 8]) {
+test "the choice matches a simple model" (drawn_sites: List<ModelSite>, drawn: [SmallWeight; 8]) {
   is_weighted = each(false, true)
+  has_marks = each(false, true)
+  sites = drawn_sites.map(model => ModelSite { ..model, avoid: has_marks and model.avoid })
   weights: List<Weight> = drawn.map(weight => if is_weighted { weight } else { 1 })
-  candidates = sites.map(model => site(plant.Money.units(model.price), leaks_in(model.leaks)))
+  candidates = sites.map(model => Candidate {
+    ..site(plant.Money.units(model.price), leaks_in(model.leaks)),
+    avoid: model.avoid,
+  })
+
   expect choose_sites(candidates, weights) == model_choice(sites, weights)
 }
