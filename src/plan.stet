@@ -137,5 +137,5 @@ fn candidate_at(plant: Plant, runs: [Run], site: Int) -> Candidate {
     if catches(runs, site, leak) { leaks.add(leak) }
   }
 
-  Candidate { cost: plant.sites[site].cost, targets: leaks }
+  Candidate { cost: plant.sites[site].cost, targets: leaks, avoid: plant.sites[site].avoid }
 }

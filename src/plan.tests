@@ -1,4 +1,5 @@
-import ./samples { SmallPlant, run_with, yard }
+import ./plant { Site }
+import ./samples { SmallPlant, run_with, yard, yard_avoiding }
 
 test "a cheap site that misses one run is passed over" {
   both = run_with([(0, 0, 3), (0, 1, 9)])
@@ -18,6 +19,34 @@ test "a plant may have no sites, or no leaks" {
     == Plan { sites: [], total_cost: 0, covered: [], uncatchable: [0] }
   expect make_plan(Plant { ..yard(), leaks: [] }, [run_with([])])
     == Plan { sites: [], total_cost: 0, covered: [], uncatchable: [] }
+}
+
+test "a cheap site to avoid is chosen only if no other catches the leak in every run" {
+  both = run_with([(0, 0, 3), (0, 1, 9)])
+  expect make_plan(yard_avoiding(0), [both, both])
+    == Plan { sites: [1], total_cost: 1250.50, covered: [0], uncatchable: [] }
+  expect make_plan(yard_avoiding(0), [both, run_with([(0, 0, 3)])])
+    == Plan { sites: [0], total_cost: 100, covered: [0], uncatchable: [] }
+}
+
+test "marks change no run, and if no leak needs them, the plan is that of the other sites" (
+  small: SmallPlant,
+  seed: u64,
+) {
+  plant = small.build()
+  runs = simulation.simulate_runs(plant, small.wind(), 3, seed)
+  unmarked = Plant { ..plant, sites: plant.sites.map(site => Site { ..site, avoid: false }) }
+  expect runs == simulation.simulate_runs(unmarked, small.wind(), 3, seed)
+
+  others = Plant { ..plant, sites: plant.sites.filter(site => not site.avoid) }
+  by_others = make_plan(others, simulation.simulate_runs(others, small.wind(), 3, seed))
+  plan = make_plan(plant, runs)
+  chosen = plan.sites.map(site => plant.sites[site])
+  if by_others.uncatchable == plan.uncatchable {
+    expect chosen == by_others.sites.map(site => others.sites[site])
+  } else {
+    expect chosen.any(site => site.avoid)
+  }
 }
 
 test "plans from simulated runs keep the spec's rules" (small: SmallPlant, seed: u64) {

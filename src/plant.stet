@@ -44,7 +44,9 @@ pub data RoseWind { name: Name, percent: WindPercent, wind: Flat<Wind> }
 pub type Rose = List<RoseWind> where not it.is_empty(), "can't be empty"
 
 pub data Leak { name: Name, cell: Cell, rate_g_per_s: Positive, deadline_s: Deadline? = none }
-pub data Site { name: Name, cell: Cell, cost: Cost }
+
+// A site to avoid is only chosen for a leak that the other sites can't catch.
+pub data Site { name: Name, cell: Cell, cost: Cost, avoid: Bool = false }
 
 pub data Plant {
   grid: Grid,

@@ -28,6 +28,22 @@ test "a leak's own deadline replaces the plant's" {
   expect yard.deadline_of(Leak { ..yard.leaks[0], deadline_s: 45 }) == 45
 }
 
+test "a site may be marked to avoid, and false is the same as no mark" {
+  marked = parse(yard_json.replace(`"cost": 100`, `"cost": 100, "avoid": true`))
+  expect marked.sites.map(site => site.avoid) == [true, false]
+  expect parse(yard_json.replace(`"cost": 100`, `"cost": 100, "avoid": false`)) == parse(yard_json)
+}
+
+test "a mark that isn't true or false is refused, and its field is named" {
+  value = each("null", `"yes"`, `"true"`, `""`, "0", "1", "[true]", `{}`)
+  expect refusal(`"cost": 100`, `"cost": 100, "avoid": ` + value, each(yard_json, rose_json))
+    .starts_with(`"sites[0].avoid": `)
+
+  // A bare word isn't a value at all.
+  expect refusal(`"cost": 100`, `"cost": 100, "avoid": ` + each("True", "yes"))
+    == "must be JSON, but has a syntax error at line 8, column 80"
+}
+
 test "a number that's out of range is refused, and its field is named" {
   expect refusal(`"columns": 20`, `"columns": 0`) == `"grid.columns": must be at least 1`
   expect refusal(`"cell_m": 2`, `"cell_m": 0`) == `"grid.cell_m": must be above 0`

@@ -7,6 +7,7 @@ import ./year { WindRuns, Year }
 pub data Model {
   hundredths: List<Int>,  // each wind's percent, times 100
   prices: List<Int>,      // each site's cost
+  avoided: List<Int>,     // the sites to avoid
   leak_count: Int,
   run_count: Int,
   seconds: Map<(Int, Int, Int, Int), Int>,  // the alarms, by wind, run, leak and site
@@ -15,11 +16,12 @@ pub data Model {
 pub fn numbers(count: Int) -> List<Int> { List.filled_by(count, number => number) }
 
 // The odds and the few values make ties common, and free sites, and leaks of every kind.
-pub fn Model.drawn(seed: u64) -> Model {
+pub fn Model.drawn(seed: u64, has_marks: Bool = false) -> Model {
   var rng = random.new(seed)
   var model = Model {
     hundredths: List.filled_by(1 + rng.below(4), _ => [1, 777, 1250, 2500, 2500][rng.below(5)]),
     prices: List.filled_by(rng.below(9), _ => rng.below(5)),
+    avoided: [],
     leak_count: rng.below(6),
     run_count: 1 + rng.below(3),
     seconds: Map(),
@@ -35,6 +37,8 @@ pub fn Model.drawn(seed: u64) -> Model {
       }
     }
   }
+
+  if has_marks { model.avoided = model.sites().filter(_ => rng.below(2) == 0) }
 
   model
 }
@@ -53,6 +57,7 @@ pub fn Model.plant(self) -> Plant {
       name: "S{site}",
       cell: Cell { column: 10 + site, row: site },
       cost: Money.units(100 * @prices[site]),
+      avoid: @avoided.has(site),
     }),
   }
 }
@@ -105,17 +110,19 @@ fn Model.catchable_weight(self, sites: [Int]) -> Int {
 
 pub fn Model.choice(self) -> List<Int> {
   var chosen = List<Int>()
-  loop {
-    ranking = @sites().filter_map(site => {
-      gain = @catchable_weight(chosen + [site]) - @catchable_weight(chosen)
-      if gain > 0 { (F64(@prices[site]) / F64(gain), -gain, site) } else { none }
-    })
+  for offered in [@sites().filter(site => not @avoided.has(site)), @avoided] {
+    loop {
+      ranking = offered.filter_map(site => {
+        gain = @catchable_weight(chosen + [site]) - @catchable_weight(chosen)
+        if gain > 0 { (F64(@prices[site]) / F64(gain), -gain, site) } else { none }
+      })
 
-    best = ranking.min_by(rank => rank) else break
-    chosen.push(best.2)
+      best = ranking.min_by(rank => rank) else break
+      chosen.push(best.2)
+    }
   }
 
-  for site in chosen.sorted_by(each => -@prices[each]) {
+  for site in chosen.sorted_by(each => (not @avoided.has(each), -@prices[each])) {
     if @needing(chosen, site).is_empty() { chosen.retain(other => other != site) }
   }
 

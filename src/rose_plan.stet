@@ -206,7 +206,7 @@ fn candidate_at(plant: Plant, year: Year, trials: [Trial], site: Int) -> Candida
     if run.alarm_second(trial.leak, site) is not none { targets.add(at) }
   }
 
-  Candidate { cost: plant.sites[site].cost, targets }
+  Candidate { cost: plant.sites[site].cost, targets, avoid: plant.sites[site].avoid }
 }
 
 proof fn catchable_is_covered(

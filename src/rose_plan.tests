@@ -1,9 +1,10 @@
 import ./rose_model { Model }
-import ./samples { run_with, wind_with, yard }
+import ./samples { run_with, wind_with, yard, yard_avoiding }
 
 // In the yard, site 0 costs 100 and site 1 costs 1,250.50.
 const by_cheap = run_with([(0, 0, 3)])
 const by_dear = run_with([(0, 1, 3)])
+const by_both = run_with([(0, 0, 3), (0, 1, 3)])
 const by_none = run_with([])
 
 test "two sites share a leak that neither detects in every run" {
@@ -38,8 +39,26 @@ test "a plant with a rose may have no sites, or no leaks" {
     == RosePlan { sites: [], total_cost: 0, uncatchable_in: [] }
 }
 
+fn plan_avoiding_cheap(runs: [simulation.Run]) -> RosePlan {
+  make_rose_plan(yard_avoiding(0), Year {
+    run_count: runs.size,
+    winds: [wind_with("a", 100, runs)],
+  })
+}
+
+test "a cheap site to avoid is chosen only for a run that no other site detects" {
+  expect plan_avoiding_cheap([by_both, by_dear])
+    == RosePlan { sites: [1], total_cost: 1250.50, uncatchable_in: [[]] }
+  expect plan_avoiding_cheap([by_cheap, by_dear])
+    == RosePlan { sites: [1, 0], total_cost: 1350.50, uncatchable_in: [[]] }
+  expect plan_avoiding_cheap([by_cheap, by_both])
+    == RosePlan { sites: [0], total_cost: 100, uncatchable_in: [[]] }
+  expect plan_avoiding_cheap([by_cheap, by_none])
+    == RosePlan { sites: [], total_cost: 0, uncatchable_in: [[0]] }
+}
+
 test "the plan for a rose matches a simple model" (seed: u64) {
-  model = Model.drawn(seed)
+  model = Model.drawn(seed, has_marks: each(false, true))
   plan = make_rose_plan(model.plant(), model.year())
   expect plan.sites == model.choice()
   expect plan.total_cost.units == 100 * plan.sites.sum(site => model.prices[site])

@@ -35,12 +35,18 @@ pub fn yard() -> Plant {
   plant.parse(yard_json) catch e { panic("{e.message}") }
 }
 
+pub fn yard_avoiding(site: Int) -> Plant {
+  var marked = yard()
+  marked.sites[site].avoid = true
+  marked
+}
+
 pub type Position = Int where 0 <= it <= 5
 pub type Strength = Int where 1 <= it <= 20
 pub type Seconds = Int where 2 <= it <= 12
 pub type Price = Int where 0 <= it <= 9
 pub data SmallLeak { column: Position, row: Position, rate: Strength, deadline: Seconds? }
-pub data SmallSite { column: Position, row: Position, cost: Price }
+pub data SmallSite { column: Position, row: Position, cost: Price, avoid: Bool }
 
 // A plant to generate. It's crowded, so that plumes often cross several sites.
 pub data SmallPlant { leaks: List<SmallLeak>, sites: List<SmallSite>, from_degrees: u8 }
@@ -63,7 +69,12 @@ pub fn SmallPlant.build(self) -> Plant {
 
   for index, site in @sites {
     cell = Cell { column: site.column, row: site.row }
-    sites.push(Site { name: "S{index}", cell, cost: Money.units(100 * site.cost) })
+    sites.push(Site {
+      name: "S{index}",
+      cell,
+      cost: Money.units(100 * site.cost),
+      avoid: site.avoid,
+    })
   }
 
   Plant {
