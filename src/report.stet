@@ -7,11 +7,17 @@ import ./simulation { Run }
 // `plan` has to be the one that was made from `plant` and `runs`.
 pub fn render(plant: Plant, runs: [Run], seed: u64, plan: Plan) -> Text {
   [
-    "Simulated {runs.size.with_noun("run", "runs")} with seed {seed}.\n",
+    "Simulated {runs.size.with_noun("run", "runs")} with seed {seed}.\n" + avoided_line(plant),
     sites_section(plant, runs, plan),
     covered_section(plant, runs, plan),
     uncatchable_section(plant, runs, plan),
   ].join("\n")
+}
+
+// The last of the opening lines, which is empty if no site is marked.
+pub fn avoided_line(plant: Plant) -> Text {
+  marked = plant.sites.count(site => site.avoid)
+  if marked == 0 { "" } else { "Sites to avoid: {marked} of {plant.sites.size}.\n" }
 }
 
 fn sites_section(plant: Plant, runs: [Run], plan: Plan) -> Text {

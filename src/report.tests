@@ -1,6 +1,6 @@
 import random
 import ./plant { Cell, Leak, Site }
-import ./samples { run_with, yard }
+import ./samples { run_with, yard, yard_avoiding }
 
 fn report_for(plant: Plant, runs: [Run]) -> Text {
   render(plant, runs, 7, plan.make_plan(plant, runs))
@@ -59,6 +59,12 @@ test "a leak that can't be caught shows how many runs it was detected in" {
       tank      30 s     0/3 runs      0/3 runs  none
 
     """
+}
+
+test "the opening lines count the sites to avoid, if there are any" {
+  expect report_for(yard(), [run_with([])]).starts_with("Simulated 1 run with seed 7.\n\nPlan")
+  expect report_for(yard_avoiding(each(0, 1)), [run_with([])])
+    .starts_with("Simulated 1 run with seed 7.\nSites to avoid: 1 of 2.\n\nPlan")
 }
 
 test "with no sites, the plan is empty and every leak is listed" {

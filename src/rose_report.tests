@@ -83,7 +83,7 @@ fn model_uncatchable_row(model: Model, chosen: [Int], leak: Int) -> Text {
 }
 
 test "the rows and counts of a rose's report match a simple model" (seed: u64) {
-  model = Model.drawn(seed)
+  model = Model.drawn(seed, has_marks: each(false, true))
   chosen = model.choice()
   covered = model.leaks().filter(leak => model.covered_winds(chosen, leak) == model.winds())
   others = model.leaks().filter(leak => not covered.has(leak))
@@ -96,6 +96,8 @@ test "the rows and counts of a rose's report match a simple model" (seed: u64) {
   listed = shown(model.hundredths.sum())
   detectors = chosen.size.with_noun("detector", "detectors")
   expect lines.has("Winds: {model.hundredths.size}, making up {listed} of the year.")
+  marks = "Sites to avoid: {model.avoided.size} of {model.prices.size}."
+  expect lines[2] == if model.avoided.is_empty() { "" } else { marks }
   expect lines.has("Plan: {detectors}, total cost {chosen.sum(site => model.prices[site])}.00")
   expect lines.has("Covered leaks: {covered.size} of {model.leak_count}")
   expect lines.has("Leaks that can't be caught in every wind: {others.size}")
