@@ -43,6 +43,33 @@ pub spec fn is_needed(candidates: [Candidate], chosen: [Int], site: Int) -> Bool
   }
 }
 
+// The site covers a target that no other chosen site does, and that only sites to avoid can cover.
+pub spec fn is_last_resort(candidates: [Candidate], chosen: [Int], site: Int) -> Bool {
+  0 <= site < candidates.size and any target in candidates[site].targets {
+    (every other in chosen { other == site or not covers(candidates, other, target) })
+      and every candidate in candidates { candidate.avoid or not candidate.targets.has(target) }
+  }
+}
+
+// Each chosen site that's to be avoided is a last resort.
+pub spec fn are_last_resorts(candidates: [Candidate], chosen: [Int]) -> Bool {
+  every site in chosen {
+    0 <= site < candidates.size
+      and if candidates[site].avoid { is_last_resort(candidates, chosen, site) }
+  }
+}
+
+// Leaving out the sites to avoid, the chosen sites cover every target that any candidate does.
+spec fn is_complete_unmarked(candidates: [Candidate], chosen: [Int]) -> Bool {
+  every candidate in candidates {
+    candidate.avoid or every target in candidate.targets {
+      any site in chosen {
+        covers(candidates, site, target) and not candidates[site].avoid
+      }
+    }
+  }
+}
+
 spec fn weight_of(weights: [Weight], target: Int) -> Int { weights.get(target) else 0 }
 
 // The weight of the targets that the site would add to those that the chosen sites cover.
@@ -56,7 +83,7 @@ spec fn gain_after(candidates: [Candidate], weights: [Weight], chosen: [Int], si
 }
 
 // A site ranks above another if it has more gain per cost, then if it has more gain, and then if
-// it's listed first.
+// it's listed first. But a site to avoid ranks below any other that gains something.
 spec fn ranks_first(
   candidates: [Candidate],
   site: Int,
@@ -65,6 +92,10 @@ spec fn ranks_first(
   other_gain: Int,
 ) -> Bool {
   require 0 <= site < candidates.size, 0 <= other < candidates.size
+
+  if candidates[site].avoid != candidates[other].avoid {
+    return candidates[other].avoid or other_gain == 0
+  }
 
   mine = gain * candidates[other].cost.units
   theirs = other_gain * candidates[site].cost.units
@@ -93,12 +124,17 @@ spec fn are_greedy_picks(candidates: [Candidate], weights: [Weight], picks: [Int
 }
 
 // The site is the costliest that isn't needed, and of equal costs the one that was chosen first.
+// But sites to avoid go before all others.
 spec fn is_next_to_drop(candidates: [Candidate], chosen: [Int], site: Int) -> Bool {
   if not is_selection(candidates, chosen) or not chosen.has(site) { return false }
   redundant = chosen.filter(each => not is_needed(candidates, chosen, each))
-  cost = candidates[site].cost
-  (every other in redundant { candidates[other].cost <= cost })
-    and redundant.first_where(other => candidates[other].cost == cost) == site
+  (cost, avoid) = (candidates[site].cost, candidates[site].avoid)
+  (every other in redundant {
+    if candidates[other].avoid == avoid { candidates[other].cost <= cost } else { avoid }
+  })
+    and redundant.first_where(other => {
+      candidates[other].avoid == avoid and candidates[other].cost == cost
+    }) == site
 }
 
 spec fn without(picks: [Int], drops: [Int]) -> [Int] { picks.filter(site => not drops.has(site)) }
@@ -127,6 +163,7 @@ pub fn choose_sites(candidates: [Candidate], weights: [Weight]) -> List<Int> {
   claim is_selection(candidates, result)
   claim is_complete(candidates, result)
   claim every site in result { is_needed(candidates, result, site) }
+  claim are_last_resorts(candidates, result)
   claim is_greedy_choice(candidates, weights, result)
 
   var chosen = choose_greedily(candidates, weights)
@@ -150,6 +187,9 @@ pub fn choose_sites(candidates: [Candidate], weights: [Weight]) -> List<Int> {
 
     invariant are_counts(candidates, chosen, counts)
 
+    // The other sites all stay until each remaining site to avoid is a last resort.
+    invariant is_complete_unmarked(candidates, chosen) or are_last_resorts(candidates, chosen)
+
     prove every target in 0..counts.size {
       site_count(candidates, chosen.filter(other => other != redundant), target)
         == counts[target] - if covers(candidates, redundant, target) { 1 } else { 0 }
@@ -158,11 +198,14 @@ pub fn choose_sites(candidates: [Candidate], weights: [Weight]) -> List<Int> {
     }
 
     proof complete_without(candidates, chosen, redundant)
+    proof last_resorts_without(candidates, chosen, redundant)
     chosen.retain(site => site != redundant)
     candidates[redundant].add_to_counts(edit counts, -1)
     proof drop_one_more(picks, drops, redundant)
     spec drops += [redundant]
   }
+
+  proof needed_is_last_resort(candidates, chosen)
 
   chosen
 }
@@ -172,6 +215,26 @@ proof fn complete_without(candidates: [Candidate], chosen: [Int], dropped: Int) 
   claim is_complete(candidates, chosen.filter(site => site != dropped))
 }
 
+proof fn needed_is_last_resort(candidates: [Candidate], chosen: [Int]) {
+  require is_selection(candidates, chosen)
+  require is_complete_unmarked(candidates, chosen) or are_last_resorts(candidates, chosen)
+  require every site in chosen {
+    if candidates[site].avoid { is_needed(candidates, chosen, site) }
+  }
+
+  claim are_last_resorts(candidates, chosen)
+}
+
+proof fn last_resorts_without(candidates: [Candidate], chosen: [Int], dropped: Int) {
+  require is_next_to_drop(candidates, chosen, dropped)
+  require is_complete_unmarked(candidates, chosen) or are_last_resorts(candidates, chosen)
+
+  spec rest = chosen.filter(site => site != dropped)
+  claim is_complete_unmarked(candidates, rest) or are_last_resorts(candidates, rest)
+
+  if not candidates[dropped].avoid { needed_is_last_resort(candidates, chosen) }
+}
+
 proof fn drop_one_more(picks: [Int], drops: [Int], dropped: Int) {
   claim without(picks, drops + [dropped]) == without(picks, drops).filter(site => site != dropped)
 }
@@ -179,7 +242,7 @@ proof fn drop_one_more(picks: [Int], drops: [Int], dropped: Int) {
 fn choose_greedily(candidates: [Candidate], weights: [Weight]) -> List<Int> {
   proved require are_weighed(candidates, weights)
   claim is_selection(candidates, result)
-  claim is_complete(candidates, result)
+  claim is_complete(candidates, result), is_complete_unmarked(candidates, result)
   claim are_greedy_picks(candidates, weights, result)
 
   var chosen = List<Int>(), covered = Set<Int>()
@@ -191,6 +254,8 @@ fn choose_greedily(candidates: [Candidate], weights: [Weight]) -> List<Int> {
     }
 
     invariant every i, each in chosen { is_next_pick(candidates, weights, chosen[..i], each) }
+    invariant is_complete_unmarked(candidates, chosen)
+      or every each in chosen { 0 <= each < candidates.size and not candidates[each].avoid }
 
     prove every other in 0..candidates.size {
       new_weight(candidates[other], weights, covered)
@@ -228,6 +293,7 @@ fn Offer.beats(self, other: Offer) -> Bool {
 
 fn Candidate.offer(self, weights: [Weight], covered: Set<Int>) -> Offer {
   claim result.gain == new_weight(self, weights, covered), result.cost == @cost
+  claim result.avoid == @avoid
   claim result.gain >= 0, (result.gain > 0) == any target in @targets { not covered.has(target) }
 
   var gain = 0
@@ -289,11 +355,19 @@ fn best_buy(
     }
   }
 
-  // No site offers more gain per cost.
+  // A site to avoid is only offered once the others have nothing left to cover.
+  claim if result is some(site) and candidates[site].avoid {
+    every candidate in candidates {
+      candidate.avoid or every target in candidate.targets { covered.has(target) }
+    }
+  }
+
+  // No site of its kind offers more gain per cost.
   claim if result is some(site) {
     every other in candidates {
-      new_weight(other, weights, covered) * candidates[site].cost.units
-        <= new_weight(candidates[site], weights, covered) * other.cost.units
+      other.avoid != candidates[site].avoid
+        or new_weight(other, weights, covered) * candidates[site].cost.units
+          <= new_weight(candidates[site], weights, covered) * other.cost.units
     }
   }
 
@@ -319,14 +393,19 @@ fn best_buy(
         and best_offer.gain > 0
         and best_offer.gain == new_weight(candidates[index], weights, covered)
         and best_offer.cost == candidates[index].cost
+        and best_offer.avoid == candidates[index].avoid
     } else {
       best_offer == Offer { gain: 0, cost: 0, avoid: false }
         and every other in candidates[..site] { new_weight(other, weights, covered) == 0 }
     }
 
     invariant every other in candidates[..site] {
-      new_weight(other, weights, covered) * best_offer.cost.units
-        <= best_offer.gain * other.cost.units
+      if other.avoid == best_offer.avoid {
+        new_weight(other, weights, covered) * best_offer.cost.units
+          <= best_offer.gain * other.cost.units
+      } else {
+        other.avoid or new_weight(other, weights, covered) == 0
+      }
     }
 
     invariant if best is some(index) {

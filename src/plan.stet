@@ -22,13 +22,26 @@ spec fn is_list_of_leaks(plant: Plant, leaks: [Int]) -> Bool {
   }
 }
 
-// There's a candidate for each site, with the site's cost and just the leaks that it catches.
+// There's a candidate for each site, with its cost, its mark and just the leaks that it catches.
 spec fn are_candidates(plant: Plant, runs: [Run], candidates: [Candidate]) -> Bool {
   candidates.size == plant.sites.size and every site, candidate in candidates {
-    candidate.cost == plant.sites[site].cost and every leak: Int {
-      candidate.targets.has(leak)
-        == (0 <= leak < plant.leaks.size and detects_in_every_run(runs, site, leak))
-    }
+    candidate.cost == plant.sites[site].cost
+      and candidate.avoid == plant.sites[site].avoid
+      and every leak: Int {
+        candidate.targets.has(leak)
+          == (0 <= leak < plant.leaks.size and detects_in_every_run(runs, site, leak))
+      }
+  }
+}
+
+// The site catches a leak that no other of these sites does, and that no unmarked site does.
+spec fn is_last_resort(plant: Plant, runs: [Run], sites: [Int], site: Int) -> Bool {
+  any leak in 0..plant.leaks.size {
+    detects_in_every_run(runs, site, leak)
+      and (every other in sites { other == site or not detects_in_every_run(runs, other, leak) })
+      and every other in 0..plant.sites.size {
+        plant.sites[other].avoid or not detects_in_every_run(runs, other, leak)
+      }
   }
 }
 
@@ -79,7 +92,13 @@ pub fn make_plan(plant: Plant, runs: [Run]) -> Plan uses nothing {
 
   claim result.total_cost == result.sites.sum(site => plant.sites[site].cost)
 
-  // The sites are chosen greedily, by the leaks that they catch and their own costs.
+  // No site to avoid is there to save money. Without it, a leak that no unmarked site catches would
+  // be uncovered.
+  claim every site in result.sites {
+    if plant.sites[site].avoid { is_last_resort(plant, runs, result.sites, site) }
+  }
+
+  // The sites are chosen greedily, by the leaks that they catch and their own costs and marks.
   claim any offered: List<Candidate> {
     are_candidates(plant, runs, offered)
       and cover.is_greedy_choice(offered, equal_weights(plant), result.sites)
@@ -102,12 +121,39 @@ pub fn make_plan(plant: Plant, runs: [Run]) -> Plan uses nothing {
     }
   }
 
+  prove every site in sites {
+    if plant.sites[site].avoid { is_last_resort(plant, runs, sites, site) }
+  } by {
+    last_resort_for_a_leak(plant, runs, candidates, sites, site)
+  }
+
   leaks = List.filled_by(plant.leaks.size, leak => leak)
   Plan {
     sites,
     total_cost: sites.sum(site => plant.sites[site].cost),
     covered: leaks.filter(leak => sites.any(site => candidates[site].targets.has(leak))),
     uncatchable: leaks.filter(leak => not candidates.any(candidate => candidate.targets.has(leak))),
+  }
+}
+
+proof fn last_resort_for_a_leak(
+  plant: Plant,
+  runs: [Run],
+  candidates: [Candidate],
+  sites: [Int],
+  site: Int,
+) {
+  require are_candidates(plant, runs, candidates), cover.is_selection(candidates, sites)
+  claim if cover.is_last_resort(candidates, sites, site) {
+    is_last_resort(plant, runs, sites, site)
+  }
+
+  if 0 <= site < candidates.size {
+    prove every leak in candidates[site].targets {
+      every other in 0..plant.sites.size {
+        candidates[other].targets.has(leak) == detects_in_every_run(runs, other, leak)
+      }
+    }
   }
 }
 
@@ -126,7 +172,7 @@ pub fn catches(runs: [Run], site: Int, leak: Int) -> Bool {
 }
 
 fn candidate_at(plant: Plant, runs: [Run], site: Int) -> Candidate {
-  claim result.cost == plant.sites[site].cost
+  claim result.cost == plant.sites[site].cost, result.avoid == plant.sites[site].avoid
   claim every leak: Int {
     result.targets.has(leak)
       == (0 <= leak < plant.leaks.size and detects_in_every_run(runs, site, leak))

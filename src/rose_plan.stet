@@ -47,6 +47,20 @@ spec fn is_detected_by(year: Year, trial: Trial, site: Int) -> Bool {
   is_in_year(year, trial) and detects(year.winds[trial.wind].runs[trial.run], site, trial.leak)
 }
 
+// In a wind where the leak can be caught, the site detects a trial that no other of these sites
+// does, and that no unmarked site does.
+spec fn is_last_resort(plant: Plant, year: Year, sites: [Int], site: Int) -> Bool {
+  any trial: Trial {
+    0 <= trial.leak < plant.leaks.size
+      and not is_uncatchable_in(plant, year, trial.wind, trial.leak)
+      and is_detected_by(year, trial, site)
+      and (every other in sites { other == site or not is_detected_by(year, trial, other) })
+      and every other in 0..plant.sites.size {
+        plant.sites[other].avoid or not is_detected_by(year, trial, other)
+      }
+  }
+}
+
 // The list has each trial once, but for those in a wind where the leak is uncatchable.
 spec fn are_catchable_trials(plant: Plant, year: Year, trials: [Trial]) -> Bool {
   trials.all_distinct(trial => trial) and every trial: Trial {
@@ -65,13 +79,15 @@ spec fn are_weights(year: Year, trials: [Trial], weights: [Weight]) -> Bool {
   }
 }
 
-// There's a candidate for each site, with the site's cost and just the trials that it detects.
+// There's a candidate for each site, with its cost, its mark and just the trials that it detects.
 spec fn are_candidates(plant: Plant, year: Year, trials: [Trial], candidates: [Candidate]) -> Bool {
   candidates.size == plant.sites.size and every site, candidate in candidates {
-    candidate.cost == plant.sites[site].cost and every at: Int {
-      candidate.targets.has(at)
-        == (0 <= at < trials.size and is_detected_by(year, trials[at], site))
-    }
+    candidate.cost == plant.sites[site].cost
+      and candidate.avoid == plant.sites[site].avoid
+      and every at: Int {
+        candidate.targets.has(at)
+          == (0 <= at < trials.size and is_detected_by(year, trials[at], site))
+      }
   }
 }
 
@@ -100,8 +116,14 @@ pub fn make_rose_plan(plant: Plant, year: Year) -> RosePlan uses nothing {
   claim result.sites.all_distinct(site => site)
   claim result.total_cost == result.sites.sum(site => plant.sites[site].cost)
 
+  // No site to avoid is there to save money. Without it, a run that no unmarked site detects would
+  // be missed.
+  claim every site in result.sites {
+    if plant.sites[site].avoid { is_last_resort(plant, year, result.sites, site) }
+  }
+
   // The sites are chosen greedily, by the weight of the trials that they detect and their own
-  // costs.
+  // costs and marks.
   claim is_greedy_plan(plant, year, result.sites)
 
   uncatchable_in =
@@ -120,6 +142,12 @@ pub fn make_rose_plan(plant: Plant, year: Year) -> RosePlan uses nothing {
 
   prove every site in sites { is_needed(plant, year, sites, site) } by {
     needed_for_a_wind(plant, year, trials, candidates, sites, site)
+  }
+
+  prove every site in sites {
+    if plant.sites[site].avoid { is_last_resort(plant, year, sites, site) }
+  } by {
+    last_resort_for_a_trial(plant, year, trials, candidates, sites, site)
   }
 
   RosePlan { sites, total_cost: sites.sum(site => plant.sites[site].cost), uncatchable_in }
@@ -195,7 +223,7 @@ fn catchable_trials(year: Year, uncatchable_in: [List<Int>]) -> List<Trial> {
 }
 
 fn candidate_at(plant: Plant, year: Year, trials: [Trial], site: Int) -> Candidate {
-  claim result.cost == plant.sites[site].cost
+  claim result.cost == plant.sites[site].cost, result.avoid == plant.sites[site].avoid
   claim every at: Int {
     result.targets.has(at) == (0 <= at < trials.size and is_detected_by(year, trials[at], site))
   }
@@ -280,5 +308,35 @@ proof fn needed_for_a_wind(
     trial = trials[at]
     prove every other in sites { other == site or not is_detected_by(year, trial, other) }
     prove not is_covered_in(year, trial.wind, sites.filter(other => other != site), trial.leak)
+  }
+}
+
+proof fn last_resort_for_a_trial(
+  plant: Plant,
+  year: Year,
+  trials: [Trial],
+  candidates: [Candidate],
+  sites: [Int],
+  site: Int,
+) {
+  require are_catchable_trials(plant, year, trials), are_candidates(plant, year, trials, candidates)
+  require cover.is_selection(candidates, sites), 0 <= site < candidates.size
+  claim if cover.is_last_resort(candidates, sites, site) {
+    is_last_resort(plant, year, sites, site)
+  }
+
+  prove every at in candidates[site].targets {
+    if (every other in sites { other == site or not cover.covers(candidates, other, at) })
+        and every candidate in candidates { candidate.avoid or not candidate.targets.has(at) } {
+      is_last_resort(plant, year, sites, site)
+    }
+  } by {
+    trial = trials[at]
+    prove trials.has(trial)
+    prove is_detected_by(year, trial, site)
+    prove every other in sites { other == site or not is_detected_by(year, trial, other) }
+    prove every other in 0..plant.sites.size {
+      plant.sites[other].avoid or not is_detected_by(year, trial, other)
+    }
   }
 }
