@@ -248,6 +248,7 @@ fn choose_greedily(candidates: [Candidate], weights: [Weight]) -> List<Int> {
   var chosen = List<Int>(), covered = Set<Int>()
   var ceilings = candidates.map(candidate => candidate.offer(weights, covered).gain)
   while best_buy(candidates, weights, covered, edit ceilings) is some(site) {
+    // Gains only fall, so a ceiling stays true from one pick to the next.
     invariant are_ceilings(candidates, weights, covered, ceilings)
     invariant every target: Int {
       covered.has(target) == any each in chosen { covers(candidates, each, target) }
@@ -268,8 +269,6 @@ fn choose_greedily(candidates: [Candidate], weights: [Weight]) -> List<Int> {
     covered.add_all(candidates[site].targets)
     prove every candidate in candidates {
       new_weight(candidate, weights, covered) <= new_weight(candidate, weights, before)
-    } by {
-      gain_only_falls(candidate, weights, before, covered)
     }
   }
 
@@ -309,16 +308,6 @@ spec fn new_weight(candidate: Candidate, weights: [Weight], covered: Set<Int>) -
 
   candidate.targets.keys()
     .sum(target => if covered.has(target) { 0 } else { weight_of(weights, target) })
-}
-
-proof fn gain_only_falls(
-  candidate: Candidate,
-  weights: [Weight],
-  before: Set<Int>,
-  after: Set<Int>,
-) {
-  require every target in before { after.has(target) }
-  claim new_weight(candidate, weights, after) <= new_weight(candidate, weights, before)
 }
 
 // No site would gain more than its ceiling.

@@ -147,14 +147,6 @@ proof fn last_resort_for_a_leak(
   claim if cover.is_last_resort(candidates, sites, site) {
     is_last_resort(plant, runs, sites, site)
   }
-
-  if 0 <= site < candidates.size {
-    prove every leak in candidates[site].targets {
-      every other in 0..plant.sites.size {
-        candidates[other].targets.has(leak) == detects_in_every_run(runs, other, leak)
-      }
-    }
-  }
 }
 
 // Each leak is a target, and they all count the same.

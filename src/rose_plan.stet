@@ -324,19 +324,4 @@ proof fn last_resort_for_a_trial(
   claim if cover.is_last_resort(candidates, sites, site) {
     is_last_resort(plant, year, sites, site)
   }
-
-  prove every at in candidates[site].targets {
-    if (every other in sites { other == site or not cover.covers(candidates, other, at) })
-        and every candidate in candidates { candidate.avoid or not candidate.targets.has(at) } {
-      is_last_resort(plant, year, sites, site)
-    }
-  } by {
-    trial = trials[at]
-    prove trials.has(trial)
-    prove is_detected_by(year, trial, site)
-    prove every other in sites { other == site or not is_detected_by(year, trial, other) }
-    prove every other in 0..plant.sites.size {
-      plant.sites[other].avoid or not is_detected_by(year, trial, other)
-    }
-  }
 }
