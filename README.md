@@ -90,6 +90,22 @@ detectors share the sample tap, which no one site can catch.
   plan's first alarm, and "In wind" is its wind, or the first listed if there's a tie.
 - Any other leak is in the last table, and makes the exit code 1.
 
+## Sites to avoid
+Mark a site that's hard to reach, such as one that needs scaffolding:
+
+    { "name": "pipe bridge", "cell": { "column": 24, "row": 20 }, "cost": 300, "avoid": true }
+
+The planner passes over it, even if it's free, and plans from the other sites, with `wind` or with
+`winds`. The runs don't change, and "By all sites" and "By the best site" still count every site. If
+any site is marked, the report's opening lines end with one more:
+
+    Sites to avoid: 2 of 4.
+
+**A marked site is still chosen as a last resort,** if a leak can be caught but the unmarked sites
+can't catch it. With `winds`, that goes for each wind. So a mark never leaves a leak uncovered. Such
+sites come last in the plan, and any other site that they make redundant is dropped. The tables
+don't point them out. To rule a site out altogether, take it off the list.
+
 ## Describing a plant
 A plant is a JSON file like [examples/tank_farm.json](examples/tank_farm.json). It has exactly one
 of `wind` and `winds`. Unknown fields are refused.
@@ -106,7 +122,7 @@ of `wind` and `winds`. Unknown fields are refused.
 | `alarm_mg_per_m3` | A detector alarms at this concentration or more |
 | `deadline_s` | Whole seconds from the start of a leak, at least 2 |
 | `leaks` | Each has a `name`, a `cell`, a `rate_g_per_s`, and may have its own `deadline_s` |
-| `sites` | Each has a `name`, a `cell` and a `cost`, which is 0 or more with up to two decimals |
+| `sites` | Each has a `name`, a `cell` and a `cost`, which is 0 or more with up to two decimals. It may have [`avoid`](#sites-to-avoid), which is `true` or `false` (the default) |
 
 A `cell` has a `column`, counted east, and a `row`, counted north, from 0 in the south-west corner.
 Leaks and detectors are at the middle of their cells.
@@ -151,17 +167,22 @@ memory, or a very long wait.
 - The lists of covered and uncatchable leaks together hold each leak once, and nothing else.
 - Each chosen site catches a leak that no other chosen site does.
 - The total is the sum of the chosen sites' costs, and no site is chosen twice.
+- Each chosen site to avoid catches a leak that no unmarked site catches, and that no other chosen
+  site does.
 - The sites are the greedy picks, in their order, less those that were then dropped. Each pick had
   the most new leaks per cost, and each dropped site was the costliest that was redundant at the
-  time. Ties are broken as NOTES.md says.
+  time, except that sites to avoid are picked after all others and dropped before them. Ties are
+  broken as NOTES.md says.
 
 **Proved of every plan for `winds`,** for whatever alarms are recorded:
 - In every run, each leak is detected by a chosen site, unless it's listed as uncatchable in that
   wind. It's listed exactly when all the sites together miss a run there.
 - Removing any chosen site would leave some leak uncovered in a wind where it was covered.
 - The total is the sum of the chosen sites' costs, and no site is chosen twice.
-- The sites are the greedy picks, less those that were then dropped, as above. Each pick had the
-  most new weight per cost, leaving out the winds in which a leak is uncatchable.
+- Each chosen site to avoid detects a leak in a run where no unmarked site does, and no other chosen
+  site does, in a wind where that leak is covered.
+- The sites are the greedy picks, less those that were then dropped, as above. Here the picks go by
+  new weight per cost, leaving out the winds in which a leak is uncatchable.
 - A leak's percentage for some sites, and the mean for each site with those above it, are the exact
   values rounded down, so neither is overstated. That the report asks for the right sites and leak,
   and prints the answer in the right place, is only tested.
@@ -184,5 +205,7 @@ is only tested.
 - Reading the JSON and the options, and passing them to the simulation and the planner.
 - Both printed reports, which are compared with simple models, and the exit code. For a rose, that
   includes "Cost so far", "Needed for", the slowest alarms, and which table each leak is in.
+- That marks change no run, that the line which counts them is right, and that with one `wind` the
+  plan is the same as with the marked sites taken off the list, unless a leak needs one.
 - That a seed gives the same plan again, on one core or on all of them. The compiler checks that
   simulating and planning use no clock or other input.
