@@ -149,43 +149,46 @@ A rose multiplies the time and the memory by about its number of winds. On five 
 winds took 8 to 10 times as long as one. With 100 leaks and 500 sites, it was 18 s against 2.2 s.
 
 ## What's proved, and what's tested
-The proofs are about runs of the program that finish. They don't rule out a crash, running out of
-memory, or a very long wait.
+The proofs cover recording the alarms, and choosing sites from them. Reading the file, the model of
+wind and gas, and printing the report are only tested. The proofs don't rule out a crash, running
+out of memory, or a very long wait.
 
 **Proved of the simulation.** In every run, for every leak and site:
 - An alarm is recorded exactly when a reading, at some whole second before the leak's deadline, is
   at the alarm level or more. The recorded second is that of the first such reading.
-- A reading is that leak's rate times the model's concentration at the site's place, in that run's
-  wind at that second. The proof stops there: it takes the wind and the concentration from the same
-  code as the simulation does, so whether those are right is only tested.
-- Each wind of a rose gets exactly the runs that the simulation gives that wind alone.
+- A reading is that leak's rate times the model's concentration at the site, in that run's wind at
+  that second.
+- Each wind of a rose gets exactly the runs that it would get alone.
 
-**Proved of every plan for one `wind`,** for whatever alarms are recorded:
+**Proved of every plan:**
+- The total is the sum of the chosen sites' costs, and no site is chosen twice.
+- Sites are picked one at a time, each for the most new coverage per cost. That's counted in leaks
+  with `wind`. With `winds` it's the weight of the runs, leaving out the winds in which a leak is
+  uncatchable.
+- Redundant sites are then dropped, the costliest first. The rest stay in the order of picking.
+- Sites marked `avoid` are picked after all others, and dropped before them. Ties in picking and
+  dropping are broken as NOTES.md says.
+
+A plan needn't be the cheapest, or have the fewest marked sites. Among marked sites cost still
+counts, so two cheap ones may be chosen where one dear one would do.
+
+**Proved with one `wind`:**
 - In every run, each leak is detected by a chosen site, unless it's on the list of leaks that no
   site can catch. A leak is on that list exactly when no site, chosen or not, catches it.
 - A leak is covered exactly when a chosen site catches it.
 - The lists of covered and uncatchable leaks together hold each leak once, and nothing else.
 - Each chosen site catches a leak that no other chosen site does.
-- The total is the sum of the chosen sites' costs, and no site is chosen twice.
-- Each chosen site to avoid catches a leak that no unmarked site catches, and that no other chosen
-  site does.
-- The sites are the greedy picks, in their order, less those that were then dropped. Each pick had
-  the most new leaks per cost, and each dropped site was the costliest that was redundant at the
-  time, except that sites to avoid are picked after all others and dropped before them. Ties are
-  broken as NOTES.md says.
+- A marked site is in the plan only if it's needed for a leak that no unmarked site catches.
 
-**Proved of every plan for `winds`,** for whatever alarms are recorded:
+**Proved with `winds`:**
 - In every run, each leak is detected by a chosen site, unless it's listed as uncatchable in that
   wind. It's listed exactly when all the sites together miss a run there.
 - Removing any chosen site would leave some leak uncovered in a wind where it was covered.
-- The total is the sum of the chosen sites' costs, and no site is chosen twice.
-- Each chosen site to avoid detects a leak in a run where no unmarked site does, and no other chosen
-  site does, in a wind where that leak is covered.
-- The sites are the greedy picks, less those that were then dropped, as above. Here the picks go by
-  new weight per cost, leaving out the winds in which a leak is uncatchable.
-- A leak's percentage for some sites, and the mean for each site with those above it, are the exact
-  values rounded down, so neither is overstated. That the report asks for the right sites and leak,
-  and prints the answer in the right place, is only tested.
+- A marked site is in the plan only if it's needed to cover a leak in some wind, for a run in which
+  no unmarked site detects that leak.
+- A leak's percentages, and their mean in "Detected so far", are worked out exactly and then rounded
+  down, so they aren't overstated. That each one is for the sites and the leak that its place in the
+  report calls for is only tested.
 
 **Proved of the input.** In an accepted plant, the leaks have different names, and so do the sites
 and the winds. The leaks and sites are on the grid, the costs can be added up, and the percents
