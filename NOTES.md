@@ -14,8 +14,9 @@ For every plant:
    or more.
 2. The total cost is the sum of the chosen sites' costs, and no site is paid for twice.
 3. The same plant, number of runs and seed give the same plan.
-4. The plan's sites are the greedy picks by gain per cost, compared exactly, less those dropped as
-   redundant. A site to avoid is only picked once no other site gains anything.
+4. The plan's sites are the greedy picks, less those dropped as redundant. Unmarked sites are picked
+   by gain per cost, compared exactly. Once none gains anything, sites to avoid are picked by gain,
+   and a lower cost never beats a larger gain.
 5. Each leak is listed once, as covered or in the last table.
 
 With `wind`, one and the same site has to catch a leak in all runs, and a site's gain is the number
@@ -42,7 +43,8 @@ With sites to avoid, which still count as sites in all the rules above:
 
 14. A site to avoid is never chosen to save money. Each one in the plan is the only chosen site to
     catch some leak that no unmarked site catches. With `winds`, it's the only one to detect some
-    run that no unmarked site detects, in a wind where that leak is covered.
+    run that no unmarked site detects, in a wind where that leak is covered. If one marked site
+    could do all that the unmarked ones can't, the plan has no second one.
 15. A mark changes nothing in the simulated runs, and a plant that marks no site gets the report
     that it would if there were no such field.
 
@@ -54,9 +56,8 @@ With sites to avoid, which still count as sites in all the rules above:
 - A puff of gas ends five standard deviations from its center, which can't cause a false alarm.
 - The air moves in straight steps of at most a second, and at least 60 to a wander period.
 - The grid's edge doesn't stop the gas, which may drift out and come back.
-- Of two sites with the same gain per cost, the one with more gain is chosen, and then the one
-  that's listed first. A free site comes before any other, if it gains anything. But sites to avoid
-  come after all the others, even if they're free, and rank among themselves in the same way.
+- Of two unmarked sites with the same gain per cost, the one with more gain is chosen, and then the
+  one that's listed first. A free one comes before any other, if it gains anything.
 - After the greedy choice, redundant sites are dropped one at a time: sites to avoid before the
   others, then the costliest first, and of equal costs the one that was chosen first. So an unmarked
   site is dropped if a marked one that has to stay does its job. The rest are printed in the order

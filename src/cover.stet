@@ -59,6 +59,30 @@ pub spec fn are_last_resorts(candidates: [Candidate], chosen: [Int]) -> Bool {
   }
 }
 
+// Some one site covers every target that only sites to avoid can cover.
+spec fn is_one_enough(candidates: [Candidate]) -> Bool {
+  any one in candidates {
+    every candidate in candidates {
+      every target in candidate.targets {
+        one.targets.has(target)
+          or any other in candidates { not other.avoid and other.targets.has(target) }
+      }
+    }
+  }
+}
+
+spec fn is_marked(candidates: [Candidate], site: Int) -> Bool {
+  0 <= site < candidates.size and candidates[site].avoid
+}
+
+spec fn has_at_most_one_marked(candidates: [Candidate], chosen: [Int]) -> Bool {
+  every a in chosen {
+    every b in chosen {
+      a == b or not is_marked(candidates, a) or not is_marked(candidates, b)
+    }
+  }
+}
+
 // Leaving out the sites to avoid, the chosen sites cover every target that any candidate does.
 spec fn is_complete_unmarked(candidates: [Candidate], chosen: [Int]) -> Bool {
   every candidate in candidates {
@@ -83,7 +107,8 @@ spec fn gain_after(candidates: [Candidate], weights: [Weight], chosen: [Int], si
 }
 
 // A site ranks above another if it has more gain per cost, then if it has more gain, and then if
-// it's listed first. But a site to avoid ranks below any other that gains something.
+// it's listed first. But a site to avoid ranks below any other that gains something. Among those to
+// avoid, more gain comes first, then the lower cost, and then the one that's listed first.
 spec fn ranks_first(
   candidates: [Candidate],
   site: Int,
@@ -95,6 +120,10 @@ spec fn ranks_first(
 
   if candidates[site].avoid != candidates[other].avoid {
     return candidates[other].avoid or other_gain == 0
+  }
+
+  if candidates[site].avoid {
+    return (-gain, candidates[site].cost, site) <= (-other_gain, candidates[other].cost, other)
   }
 
   mine = gain * candidates[other].cost.units
@@ -165,6 +194,9 @@ pub fn choose_sites(candidates: [Candidate], weights: [Weight]) -> List<Int> {
   claim every site in result { is_needed(candidates, result, site) }
   claim are_last_resorts(candidates, result)
   claim is_greedy_choice(candidates, weights, result)
+
+  // No price makes it choose a second site to avoid where one would do.
+  claim if is_one_enough(candidates) { has_at_most_one_marked(candidates, result) }
 
   var chosen = choose_greedily(candidates, weights)
   spec picks = chosen
@@ -244,6 +276,7 @@ fn choose_greedily(candidates: [Candidate], weights: [Weight]) -> List<Int> {
   claim is_selection(candidates, result)
   claim is_complete(candidates, result), is_complete_unmarked(candidates, result)
   claim are_greedy_picks(candidates, weights, result)
+  claim if is_one_enough(candidates) { has_at_most_one_marked(candidates, result) }
 
   var chosen = List<Int>(), covered = Set<Int>()
   var ceilings = candidates.map(candidate => candidate.offer(weights, covered).gain)
@@ -351,10 +384,17 @@ fn best_buy(
     }
   }
 
-  // No site of its kind offers more gain per cost.
-  claim if result is some(site) {
+  // Between two sites to avoid, a lower cost never beats a larger gain.
+  claim if result is some(site) and candidates[site].avoid {
     every other in candidates {
-      other.avoid != candidates[site].avoid
+      new_weight(other, weights, covered) <= new_weight(candidates[site], weights, covered)
+    }
+  }
+
+  // Between two unmarked sites, the one with more gain per cost wins.
+  claim if result is some(site) and not candidates[site].avoid {
+    every other in candidates {
+      other.avoid
         or new_weight(other, weights, covered) * candidates[site].cost.units
           <= new_weight(candidates[site], weights, covered) * other.cost.units
     }

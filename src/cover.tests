@@ -81,9 +81,9 @@ test "a site is dropped if one to avoid has to stay, and does its job" {
 }
 
 test "a site to avoid isn't kept so that a dearer one can be dropped" {
-  candidates = [site(900, [1]), avoided(1, [1, 2]), avoided(10, [2, 3])]
-  expect choose_greedily(candidates, equal) == [0, 1, 2]
-  expect choose_sites(candidates, equal) == [0, 2]
+  candidates = [site(900, [1]), avoided(1, [1, 2, 3]), avoided(10, [2, 4]), avoided(10, [0, 3])]
+  expect choose_greedily(candidates, equal) == [0, 1, 2, 3]
+  expect choose_sites(candidates, equal) == [0, 2, 3]
 }
 
 // In the model, a site is a small price and one bit for each of eight leaks.
@@ -107,9 +107,14 @@ fn model_choice(sites: [ModelSite], weights: [Weight]) -> List<Int> {
     var ranking = List<(Bool, F64, Int, Int)>()
     for index, candidate in sites {
       gain = leaks_in(candidate.leaks & ~union_of(sites, chosen)).sum(leak => weights[leak])
-      if gain > 0 {
-        ranking.push((candidate.avoid, F64(candidate.price) / F64(gain), -gain, index))
-      }
+      if gain == 0 { continue }
+      ranking.push(
+        if candidate.avoid {
+          (true, F64(-gain), candidate.price, index)
+        } else {
+          (false, F64(candidate.price) / F64(gain), -gain, index)
+        }
+      )
     }
 
     best = ranking.min_by(rank => rank) else break

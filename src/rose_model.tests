@@ -114,7 +114,9 @@ pub fn Model.choice(self) -> List<Int> {
     loop {
       ranking = offered.filter_map(site => {
         gain = @catchable_weight(chosen + [site]) - @catchable_weight(chosen)
-        if gain > 0 { (F64(@prices[site]) / F64(gain), -gain, site) } else { none }
+        if gain == 0 { return none }
+        if @avoided.has(site) { return (F64(-gain), @prices[site], site) }
+        (F64(@prices[site]) / F64(gain), -gain, site)
       })
 
       best = ranking.min_by(rank => rank) else break
