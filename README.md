@@ -102,9 +102,12 @@ any site is marked, the report's opening lines end with one more:
     Sites to avoid: 2 of 4.
 
 **A marked site is still chosen as a last resort,** if a leak can be caught but the unmarked sites
-can't catch it. With `winds`, that goes for each wind. So a mark never leaves a leak uncovered. Such
-sites come last in the plan, and any other site that they make redundant is dropped. The tables
-don't point them out. To rule a site out altogether, take it off the list.
+can't catch it. With `winds`, that goes for each wind. So a mark never leaves a leak uncovered. To
+rule a site out altogether, take it off the list.
+
+Once no unmarked site adds any coverage, the marked site that adds the most is chosen, whatever it
+costs. Of equals it's the cheaper, and then the one that's listed first. Such sites come last in the
+plan, and any other site that they make redundant is dropped.
 
 ## Describing a plant
 A plant is a JSON file like [examples/tank_farm.json](examples/tank_farm.json). It has exactly one
@@ -162,15 +165,16 @@ out of memory, or a very long wait.
 
 **Proved of every plan:**
 - The total is the sum of the chosen sites' costs, and no site is chosen twice.
-- Sites are picked one at a time, each for the most new coverage per cost. That's counted in leaks
-  with `wind`. With `winds` it's the weight of the runs, leaving out the winds in which a leak is
-  uncatchable.
-- Redundant sites are then dropped, the costliest first. The rest stay in the order of picking.
-- Sites marked `avoid` are picked after all others, and dropped before them. Ties in picking and
-  dropping are broken as NOTES.md says.
+- Unmarked sites are picked one at a time, each for the most new coverage per cost. That's counted
+  in leaks with `wind`. With `winds` it's the weight of the runs, leaving out the winds in which a
+  leak is uncatchable.
+- Sites marked `avoid` are picked after them, each for the most new coverage, with cost only
+  breaking ties. If one marked site could add all that's left, no second one is chosen.
+- Redundant sites are then dropped, marked ones before the others, and the costliest first. The rest
+  stay in the order of picking. Other ties are broken as this page and NOTES.md say.
 
-A plan needn't be the cheapest, or have the fewest marked sites. Among marked sites cost still
-counts, so two cheap ones may be chosen where one dear one would do.
+A plan needn't be the cheapest, or have the fewest marked sites: three may be chosen where two would
+do.
 
 **Proved with one `wind`:**
 - In every run, each leak is detected by a chosen site, unless it's on the list of leaks that no

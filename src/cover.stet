@@ -291,6 +291,16 @@ fn choose_greedily(candidates: [Candidate], weights: [Weight]) -> List<Int> {
     invariant is_complete_unmarked(candidates, chosen)
       or every each in chosen { 0 <= each < candidates.size and not candidates[each].avoid }
 
+    // If one site to avoid is enough, the first to be picked leaves nothing to cover.
+    invariant if is_one_enough(candidates) {
+      has_at_most_one_marked(candidates, chosen)
+        and (is_complete(candidates, chosen) or not chosen.any(each => is_marked(candidates, each)))
+    }
+
+    if candidates[site].avoid {
+      proof most_gain_is_enough(candidates, weights, covered, candidates[site])
+    }
+
     prove every other in 0..candidates.size {
       new_weight(candidates[other], weights, covered)
         == gain_after(candidates, weights, chosen, other)
@@ -308,15 +318,68 @@ fn choose_greedily(candidates: [Candidate], weights: [Weight]) -> List<Int> {
   chosen
 }
 
+proof fn most_gain_is_enough(
+  candidates: [Candidate],
+  weights: [Weight],
+  covered: Set<Int>,
+  best: Candidate,
+) {
+  require are_weighed(candidates, weights), candidates.has(best)
+  require every other in candidates {
+    new_weight(other, weights, covered) <= new_weight(best, weights, covered)
+      and (other.avoid or every target in other.targets { covered.has(target) })
+  }
+
+  claim if is_one_enough(candidates) {
+    every candidate in candidates {
+      every target in candidate.targets { covered.has(target) or best.targets.has(target) }
+    }
+  }
+
+  // A site that would add all that the best one does, and a target besides, would gain more.
+  prove every one in candidates {
+    every extra in one.targets {
+      if every target in best.targets { covered.has(target) or one.targets.has(target) } {
+        covered.has(extra) or best.targets.has(extra)
+      }
+    }
+  } by {
+    sum_of_part(
+      best.targets.keys() + [extra],
+      one.targets.keys(),
+      target => if covered.has(target) { 0 } else { weight_of(weights, target) },
+    )
+  }
+}
+
+proof fn sum_of_part(part: [Int], whole: [Int], value: fn(Int) -> Int) {
+  require every item in whole { value(item) >= 0 }
+  claim if part.all_distinct(item => item)
+      and every item in part { value(item) == 0 or whole.has(item) } {
+    part.sum(value) <= whole.sum(value)
+  }
+
+  last = part.last() else return
+  if whole.find(last) is some(at) {
+    sum_without(whole, at, value)
+    sum_of_part(part[..part.size - 1], whole.without(at), value)
+  } else {
+    sum_of_part(part[..part.size - 1], whole, value)
+  }
+}
+
 // What buying a site would add: the weight of the targets that aren't covered yet, and its cost.
 data Offer { gain: Int, cost: Cost, avoid: Bool }
 
 // Compares gain per cost by cross-multiplying, which is exact and ranks a free site first. Of two
 // equal ratios the larger gain wins, since that takes fewer detectors. But at any price, a site to
-// avoid loses to another that gains something.
+// avoid loses to an unmarked one that gains something, and to a marked one that gains more.
 fn Offer.beats(self, other: Offer) -> Bool {
   if @avoid and not other.avoid { return @gain > 0 and other.gain == 0 }
   if other.avoid and not @avoid { return @gain > 0 }
+  if @avoid {
+    return @gain > other.gain or (@gain == other.gain and @cost < other.cost)
+  }
 
   mine = i128(@gain) * i128(other.cost.units)
   theirs = i128(other.gain) * i128(@cost.units)
@@ -429,11 +492,11 @@ fn best_buy(
     }
 
     invariant every other in candidates[..site] {
-      if other.avoid == best_offer.avoid {
-        new_weight(other, weights, covered) * best_offer.cost.units
-          <= best_offer.gain * other.cost.units
+      gain = new_weight(other, weights, covered)
+      if best_offer.avoid {
+        gain <= if other.avoid { best_offer.gain } else { 0 }
       } else {
-        other.avoid or new_weight(other, weights, covered) == 0
+        other.avoid or gain * best_offer.cost.units <= best_offer.gain * other.cost.units
       }
     }
 
