@@ -600,8 +600,8 @@ test "a bad mark exits with 2, and the message names the field" with scenarios {
 
 test "a leak that only a site to avoid can catch is still covered" with scenarios {
   described = yard_json.replace("1250.5", `1250.5, "avoid": true`)
-  report = yard_report.replace("seed 1.\n", "seed 1.\nSites to avoid: 1 of 2.\n")
-  expect_report(described, "plant.json", 0, report)
+  marks = "Sites to avoid: 1 of 2.\nChosen as a last resort: east.\n"
+  expect_report(described, "plant.json", 0, yard_report.replace("seed 1.\n", "seed 1.\n{marks}"))
 }
 
 test "a wind in which only a site to avoid can catch a leak is still covered" with scenarios {
@@ -610,6 +610,7 @@ test "a wind in which only a site to avoid can catch a leak is still covered" wi
     Simulated 5 runs per wind with seed 1.
     Winds: 2, making up 97.50% of the year.
     Sites to avoid: 1 of 3.
+    Chosen as a last resort: east wall.
 
     Plan: 2 detectors, total cost 1,400.00
       Site       Column  Row    Cost  Cost so far  Detected so far  Needed for
@@ -649,6 +650,7 @@ test "one dear site to avoid is chosen over two cheap ones" with scenarios {
   expect_report(described, "plant.json", 0, """
     Simulated 100 runs with seed 1.
     Sites to avoid: 3 of 3.
+    Chosen as a last resort: pipe bridge.
 
     Plan: 1 detector, total cost 900.00
       Site         Column  Row    Cost  Catches
@@ -693,6 +695,7 @@ test "of sites to avoid with equal gains, the cheaper is chosen, then the first"
   expect_report(described, "plant.json --runs 5", 0, """
     Simulated 5 runs with seed 1.
     Sites to avoid: 7 of 8.
+    Chosen as a last resort: pipe bridge, stack.
 
     Plan: 3 detectors, total cost 5,700.00
       Site         Column  Row      Cost  Catches
@@ -743,6 +746,7 @@ test "one dear site to avoid is chosen over a cheap one for each wind" with scen
     Simulated 5 runs per wind with seed 1.
     Winds: 2, making up 97.50% of the year.
     Sites to avoid: 3 of 4.
+    Chosen as a last resort: pump canopy.
 
     Plan: 2 detectors, total cost 2,600.00
       Site         Column  Row      Cost  Cost so far  Detected so far  Needed for
@@ -787,6 +791,7 @@ test "in a rose, sites to avoid are ranked by weight, and not by leaks" with sce
     Simulated 5 runs per wind with seed 1.
     Winds: 2, making up 80.00% of the year.
     Sites to avoid: 2 of 2.
+    Chosen as a last resort: north gantry, west gantry.
 
     Plan: 2 detectors, total cost 3,100.00
       Site          Column  Row      Cost  Cost so far  Detected so far  Needed for
