@@ -187,3 +187,24 @@ test "the report's rows and counts match a simple model" (seed: u64) {
   expect lines.has("Covered leaks: {model_leaks - lost} of {model_leaks}")
   expect lines.has("Leaks that no site can catch in every run: {lost}")
 }
+
+test "the opening lines name just the marked sites that are in the plan, in its order" (
+  seed: u64,
+  marks: [Bool; model_sites],
+) {
+  var marked = model_plant()
+  for site, avoid in marks { marked.sites[site].avoid = avoid }
+  runs = Record.drawn(seed).runs()
+  names = plan.make_plan(marked, runs).sites.filter(site => marks[site]).map(site => "S{site}")
+
+  var opening = "Simulated 3 runs with seed 7.\n"
+  if marks.has(true) {
+    opening.add("Sites to avoid: {marks.count(avoid => avoid)} of 4.\n")
+  }
+
+  if not names.is_empty() {
+    opening.add("Chosen as a last resort: {names.join(", ")}.\n")
+  }
+
+  expect report_for(marked, runs).cut_text("\nPlan: ").0 == opening
+}

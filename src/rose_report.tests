@@ -50,6 +50,14 @@ test "with no leaks, each table has only its heading" {
 
 fn shown(hundredths: Int) -> Text { "{hundredths / 100}.{(hundredths % 100).zero_pad(2)}%" }
 
+fn model_mark_lines(model: Model, chosen: [Int]) -> List<Text> {
+  if model.avoided.is_empty() { return [] }
+  counted = "Sites to avoid: {model.avoided.size} of {model.prices.size}."
+  names = chosen.filter(site => model.avoided.has(site)).map(site => "S{site}")
+  if names.is_empty() { return [counted] }
+  [counted, "Chosen as a last resort: {names.join(", ")}."]
+}
+
 fn model_site_rows(model: Model, chosen: [Int]) -> List<Text> {
   List.filled_by(chosen.size, at => {
     site = chosen[at]
@@ -96,8 +104,8 @@ test "the rows and counts of a rose's report match a simple model" (seed: u64) {
   listed = shown(model.hundredths.sum())
   detectors = chosen.size.with_noun("detector", "detectors")
   expect lines.has("Winds: {model.hundredths.size}, making up {listed} of the year.")
-  marks = "Sites to avoid: {model.avoided.size} of {model.prices.size}."
-  expect lines[2] == if model.avoided.is_empty() { "" } else { marks }
+  marks = model_mark_lines(model, chosen)
+  expect lines[2..=2 + marks.size] == marks + [""]
   expect lines.has("Plan: {detectors}, total cost {chosen.sum(site => model.prices[site])}.00")
   expect lines.has("Covered leaks: {covered.size} of {model.leak_count}")
   expect lines.has("Leaks that can't be caught in every wind: {others.size}")
