@@ -1,12 +1,7 @@
 # Notes
 
 ## Open questions
-- **What should happen when only a site to avoid can catch a leak?** The ticket says to plan from
-  the other sites, but then the leak would be neither detected nor truly uncatchable, against
-  SPEC.md and rules 6, 7 and 11. So in just that case a marked site is chosen, as a last resort
-  (rule 14). If a mark should forbid a site outright, those rules and the last table have to change.
-- **Should the report point out a marked site that's in the plan?** It doesn't, since the ticket
-  adds only one line and keeps the tables' layout.
+None.
 
 ## Rules that must always hold
 For every plant:
@@ -47,6 +42,7 @@ With sites to avoid, which still count as sites in all the rules above:
     could do all that the unmarked ones can't, the plan has no second one.
 15. A mark changes nothing in the simulated runs, and a plant that marks no site gets the report
     that it would if there were no such field.
+16. "Chosen as a last resort" names exactly the marked sites that are in the plan.
 
 ## Other rules
 - Detectors take a reading once a second, and alarm on a single reading. An alarm at exactly the

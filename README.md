@@ -97,13 +97,16 @@ Mark a site that's hard to reach, such as one that needs scaffolding:
 
 The planner passes over it, even if it's free, and plans from the other sites, with `wind` or with
 `winds`. The runs don't change, and "By all sites" and "By the best site" still count every site. If
-any site is marked, the report's opening lines end with one more:
+any site is marked, the report's opening lines count them. If the plan has any, one more line names
+them, in the plan's order:
 
-    Sites to avoid: 2 of 4.
+    Sites to avoid: 7 of 8.
+    Chosen as a last resort: pipe bridge, stack.
 
-**A marked site is still chosen as a last resort,** if a leak can be caught but the unmarked sites
-can't catch it. With `winds`, that goes for each wind. So a mark never leaves a leak uncovered. To
-rule a site out altogether, take it off the list.
+**A marked site is still chosen as a last resort,** at any price, if a leak can be caught but the
+unmarked sites can't catch it. With `wind`, that's so even if several of them together would detect
+it. With `winds`, it goes for each wind. So a mark never leaves a leak uncovered. To rule a site out
+altogether, take it off the list.
 
 Once no unmarked site adds any coverage, the marked site that adds the most is chosen, whatever it
 costs. Of equals it's the cheaper, and then the one that's listed first. Such sites come last in the
@@ -212,7 +215,8 @@ is only tested.
 - Reading the JSON and the options, and passing them to the simulation and the planner.
 - Both printed reports, which are compared with simple models, and the exit code. For a rose, that
   includes "Cost so far", "Needed for", the slowest alarms, and which table each leak is in.
-- That marks change no run, that the line which counts them is right, and that with one `wind` the
-  plan is the same as with the marked sites taken off the list, unless a leak needs one.
+- That marks change no run, that the lines which count them and name the chosen ones are right, and
+  that with one `wind` the plan is the same as with the marked sites taken off the list, unless a
+  leak needs one.
 - That a seed gives the same plan again, on one core or on all of them. The compiler checks that
   simulating and planning use no clock or other input.

@@ -29,6 +29,13 @@ test "a cheap site to avoid is chosen only if no other catches the leak in every
     == Plan { sites: [0], total_cost: 100, covered: [0], uncatchable: [] }
 }
 
+test "a site to avoid is chosen though two unmarked ones together would detect the leak" {
+  roof = Site { ..yard().sites[0], name: "roof", cost: 5000, avoid: true }
+  runs = [run_with([(0, 0, 3), (0, 2, 3)]), run_with([(0, 1, 3), (0, 2, 3)])]
+  expect make_plan(Plant { ..yard(), sites: yard().sites + [roof] }, runs)
+    == Plan { sites: [2], total_cost: 5000, covered: [0], uncatchable: [] }
+}
+
 test "marks change no run, and if no leak needs them, the plan is that of the other sites" (
   small: SmallPlant,
   seed: u64,

@@ -7,17 +7,27 @@ import ./simulation { Run }
 // `plan` has to be the one that was made from `plant` and `runs`.
 pub fn render(plant: Plant, runs: [Run], seed: u64, plan: Plan) -> Text {
   [
-    "Simulated {runs.size.with_noun("run", "runs")} with seed {seed}.\n" + avoided_line(plant),
+    "Simulated {runs.size.with_noun("run", "runs")} with seed {seed}.\n"
+      + avoided_lines(plant, plan.sites),
     sites_section(plant, runs, plan),
     covered_section(plant, runs, plan),
     uncatchable_section(plant, runs, plan),
   ].join("\n")
 }
 
-// The last of the opening lines, which is empty if no site is marked.
-pub fn avoided_line(plant: Plant) -> Text {
+// The last of the opening lines, which count the marked sites and name those that were chosen.
+pub fn avoided_lines(plant: Plant, chosen: [Int]) -> Text {
   marked = plant.sites.count(site => site.avoid)
-  if marked == 0 { "" } else { "Sites to avoid: {marked} of {plant.sites.size}.\n" }
+  if marked == 0 { return "" }
+
+  var lines = "Sites to avoid: {marked} of {plant.sites.size}.\n"
+  last_resorts = chosen.filter(site => plant.sites[site].avoid)
+  if not last_resorts.is_empty() {
+    names = last_resorts.map(site => "{plant.sites[site].name}").join(", ")
+    lines.add("Chosen as a last resort: {names}.\n")
+  }
+
+  lines
 }
 
 fn sites_section(plant: Plant, runs: [Run], plan: Plan) -> Text {

@@ -1,7 +1,7 @@
 // The plan for a wind rose as the engineer reads it.
 import parallel
 import ./plant { Money, Percent, Plant }
-import ./report { avoided_line, money, section }
+import ./report { avoided_lines, money, section }
 import ./rose_plan { RosePlan }
 import ./simulation { Run }
 import ./year { Year }
@@ -13,7 +13,7 @@ pub fn render(plant: Plant, year: Year, seed: u64, plan: RosePlan) -> Text {
   [
     "Simulated {year.run_count.with_noun("run", "runs")} per wind with seed {seed}.\n"
       + "Winds: {year.winds.size}, making up {listed}% of the year.\n"
-      + avoided_line(plant),
+      + avoided_lines(plant, plan.sites),
     sites_section(plant, year, plan, leaks),
     covered_section(plant, year, plan, leaks.filter(leak => plan.covers(leak))),
     uncatchable_section(plant, year, plan, leaks.filter(leak => not plan.covers(leak))),
