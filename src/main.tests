@@ -808,3 +808,26 @@ test "in a rose, sites to avoid are ranked by weight, and not by leaks" with sce
 
     """)
 }
+
+test "a leak's deadline of null exits with 2, and the message names the field" with scenarios {
+  described = """
+    \{
+      "grid": \{ "columns": 40, "rows": 40, "cell_m": 2 },
+      "wind": \{ "from_degrees": 270, "speed_m_per_s": 3, "wander_degrees": 0 },
+      "alarm_mg_per_m3": 25,
+      "deadline_s": 30,
+      "leaks": [
+        \{ "name": "pump", "cell": \{ "column": 10, "row": 20 }, "rate_g_per_s": 20 },
+        \{ "name": "valve", "cell": \{ "column": 12, "row": 20 }, "rate_g_per_s": 20,
+          "deadline_s": null }
+      ],
+      "sites": [
+        \{ "name": "post", "cell": \{ "column": 16, "row": 20 }, "cost": 400 }
+      ]
+    }
+    """
+  with_tool(() => {
+    expect run_command("", input: described)
+      == CommandResult { exit_code: 2, stderr: "leakplan: \"leaks[1].deadline_s\": is null\n" }
+  })
+}
