@@ -1,10 +1,14 @@
 import ./samples { rose_json, yard_json }
 
+fn refusal_of(source: Str) -> Text {
+  _ = parse(source) catch e { return e.message }
+  "accepted"
+}
+
 // Returns the message that the sample is refused with, once one part of it is replaced.
 fn refusal(part: Str, replacement: Str, sample: Str = yard_json) -> Text {
   expect sample.contains(part)
-  _ = parse(sample.replace(part, replacement)) catch e { return e.message }
-  "accepted"
+  refusal_of(sample.replace(part, replacement))
 }
 
 test "a plant is read, with defaults for what it leaves out" {
@@ -42,6 +46,39 @@ test "a mark that isn't true or false is refused, and its field is named" {
   // A bare word isn't a value at all.
   expect refusal(`"cost": 100`, `"cost": 100, "avoid": ` + each("True", "yes"))
     == "must be JSON, but has a syntax error at line 8, column 80"
+}
+
+// For each value inside the tree, its path and a copy of the tree in which that value is null.
+fn with_each_null(tree: json.Tree, path: Str) -> List<(Text, json.Tree)> {
+  var copies = List<(Text, json.Tree)>()
+  if tree is :list(items) {
+    for index, item in items {
+      inner = "{path}[{index}]"
+      for (place, changed) in with_each_null(item, inner) + [(inner, :null)] {
+        var list = copy items
+        list[index] = changed
+        copies.push((place, :list(list)))
+      }
+    }
+  } else if tree is :object(fields) {
+    for index, name in fields.names {
+      inner = "{path}.{name}".trim_prefix(".")
+      for (place, changed) in with_each_null(fields.values[index], inner) + [("{inner}", :null)] {
+        var object = copy tree
+        _ = object.put(name, changed)
+        copies.push((place, object))
+      }
+    }
+  }
+
+  copies
+}
+
+// The plant is generated from its type, so a field that's added later is tried too.
+test "a null anywhere in a plant is refused, and its field is named" (plant: Plant) {
+  for (path, tree) in with_each_null(json.decode<json.Tree>(json.encode(plant)), "") {
+    expect refusal_of(tree.json()).cut_text(": ").0 == "\"{path}\""
+  }
 }
 
 test "a number that's out of range is refused, and its field is named" {
