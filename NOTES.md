@@ -66,7 +66,6 @@ With sites to avoid, which still count as sites in all the rules above:
 - Two leaks can't share a name, and nor can two sites or two winds. A name can't be blank or hold
   control characters. Leaks and sites may share a cell, and either list may be empty.
 - A percent, like a cost, may be written in quotes.
-- A `wind` or `winds` of `null` is refused, and doesn't count as left out.
 - Names are the same if they differ only in spaces at their ends, in the kind or number of spaces
   between words, in invisible characters, or in how an accent is encoded. Case counts.
 - A plant is refused if all its sites' costs together overflow, at about 9 × 10^16.

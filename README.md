@@ -114,7 +114,8 @@ plan, and any other site that they make redundant is dropped.
 
 ## Describing a plant
 A plant is a JSON file like [examples/tank_farm.json](examples/tank_farm.json). It has exactly one
-of `wind` and `winds`. Unknown fields are refused.
+of `wind` and `winds`. Unknown fields are refused. So is `null`, in any field: to get a default, or
+the plant's deadline for a leak, leave the field out.
 
 | Field | Meaning |
 |-|-|

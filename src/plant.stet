@@ -58,7 +58,9 @@ pub data Plant {
   sites: List<Site>,
 } where (wind is none) != (winds is none), "exactly one of wind and winds is needed"
 
+// A null doesn't count as left out. Each record that has an optional field has to say so itself.
 Plant is Json { null_is_none = false }
+Leak is Json { null_is_none = false }
 
 Stability is Json {
   a as "A"
