@@ -831,3 +831,88 @@ test "a leak's deadline of null exits with 2, and the message names the field" w
       == CommandResult { exit_code: 2, stderr: "leakplan: \"leaks[1].deadline_s\": is null\n" }
   })
 }
+
+test "a name in a list is quoted if it holds a comma or starts with a quote" with scenarios {
+  described = """
+    \{
+      "grid": \{ "columns": 40, "rows": 40, "cell_m": 2 },
+      "wind": \{ "from_degrees": 270, "speed_m_per_s": 3, "wander_degrees": 0 },
+      "alarm_mg_per_m3": 25,
+      "deadline_s": 30,
+      "leaks": [
+        \{ "name": "tank A, inlet", "cell": \{ "column": 10, "row": 10 }, "rate_g_per_s": 20 },
+        \{ "name": "outlet", "cell": \{ "column": 11, "row": 10 }, "rate_g_per_s": 20 },
+        \{ "name": "2\\" flange", "cell": \{ "column": 12, "row": 10 }, "rate_g_per_s": 20 },
+        \{ "name": "\\"old\\" pump", "cell": \{ "column": 13, "row": 10 }, "rate_g_per_s": 20 },
+        \{ "name": "drain, 1\\" line", "cell": \{ "column": 10, "row": 30 }, "rate_g_per_s": 20 }
+      ],
+      "sites": [
+        \{ "name": "post, east", "cell": \{ "column": 16, "row": 10 }, "cost": 400 },
+        \{ "name": "rack, level 2", "cell": \{ "column": 14, "row": 30 }, "cost": 900,
+          "avoid": true }
+      ]
+    }
+    """
+  expect_report(described, "plant.json --runs 5", 0, """
+    Simulated 5 runs with seed 1.
+    Sites to avoid: 1 of 2.
+    Chosen as a last resort: "rack, level 2".
+
+    Plan: 2 detectors, total cost 1,300.00
+      Site           Column  Row    Cost  Catches
+      post, east         16   10  400.00  "tank A, inlet", outlet, 2" flange, \"\"\"old"" pump"
+      rack, level 2      14   30  900.00  "drain, 1"" line"
+
+    Covered leaks: 5 of 5
+      Leak            Deadline  Slowest alarm  At site
+      tank A, inlet       30 s            4 s  post, east
+      outlet              30 s            3 s  post, east
+      2" flange           30 s            3 s  post, east
+      "old" pump          30 s            2 s  post, east
+      drain, 1" line      30 s            3 s  rack, level 2
+
+    Leaks that no site can catch in every run: 0
+
+    """)
+}
+
+test "names are quoted in a rose's lists too" with scenarios {
+  described = """
+    \{
+      "grid": \{ "columns": 40, "rows": 40, "cell_m": 2 },
+      "winds": [
+        \{ "name": "west, day", "percent": 50,
+          "from_degrees": 270, "speed_m_per_s": 3, "wander_degrees": 0 },
+        \{ "name": "east, night", "percent": 30,
+          "from_degrees": 90, "speed_m_per_s": 2, "wander_degrees": 0 },
+        \{ "name": "north", "percent": 10,
+          "from_degrees": 0, "speed_m_per_s": 3, "wander_degrees": 0 }
+      ],
+      "alarm_mg_per_m3": 25,
+      "deadline_s": 30,
+      "leaks": [
+        \{ "name": "tank A, inlet", "cell": \{ "column": 20, "row": 20 }, "rate_g_per_s": 20 },
+        \{ "name": "outlet", "cell": \{ "column": 22, "row": 20 }, "rate_g_per_s": 20 }
+      ],
+      "sites": [
+        \{ "name": "post, east", "cell": \{ "column": 26, "row": 20 }, "cost": 400 }
+      ]
+    }
+    """
+  expect_report(described, "plant.json --runs 5", 1, """
+    Simulated 5 runs per wind with seed 1.
+    Winds: 3, making up 90.00% of the year.
+
+    Plan: 1 detector, total cost 400.00
+      Site        Column  Row    Cost  Cost so far  Detected so far  Needed for
+      post, east      26   20  400.00       400.00           50.00%  "tank A, inlet", outlet
+
+    Covered leaks: 0 of 2
+
+    Leaks that can't be caught in every wind: 2
+      Leak           Deadline  By the plan  By all sites  Uncatchable in
+      tank A, inlet      30 s       50.00%        50.00%  "east, night", north
+      outlet             30 s       50.00%        50.00%  "east, night", north
+
+    """)
+}
