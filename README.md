@@ -32,6 +32,9 @@ prints
 The last table counts the runs in which the leak was detected in time: by any of the plan's
 detectors, by any site if all were fitted, and by the best single site.
 
+In any list of names, even of one, a name that holds a comma or starts with a double quote is put in
+double quotes, and those inside it are doubled: `"tank A, inlet", 2" flange, "drain, 1"" line"`.
+
 `--runs N` sets the number of runs for each wind (100), and `--seed N` chooses how they wander (1).
 With no file, the plant is read from standard input. The exit code is 0 if every leak is covered, 1
 if some can't be caught, 2 for bad input, and 3 if the report couldn't be written.
@@ -216,6 +219,7 @@ is only tested.
 - Reading the JSON and the options, and passing them to the simulation and the planner.
 - Both printed reports, which are compared with simple models, and the exit code. For a rose, that
   includes "Cost so far", "Needed for", the slowest alarms, and which table each leak is in.
+- That each list of names reads back as those names, whatever commas and quotes they hold.
 - That marks change no run, that the lines which count them and name the chosen ones are right, and
   that with one `wind` the plan is the same as with the marked sites taken off the list, unless a
   leak needs one.

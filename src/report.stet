@@ -1,7 +1,7 @@
 // The plan as the engineer reads it.
 import unicode { Align }
 import ./plan { Plan, catches }
-import ./plant { Money, Plant }
+import ./plant { Money, Name, Plant }
 import ./simulation { Run }
 
 // `plan` has to be the one that was made from `plant` and `runs`.
@@ -23,7 +23,7 @@ pub fn avoided_lines(plant: Plant, chosen: [Int]) -> Text {
   var lines = "Sites to avoid: {marked} of {plant.sites.size}.\n"
   last_resorts = chosen.filter(site => plant.sites[site].avoid)
   if not last_resorts.is_empty() {
-    names = last_resorts.map(site => "{plant.sites[site].name}").join(", ")
+    names = name_list(last_resorts.map(site => plant.sites[site].name))
     lines.add("Chosen as a last resort: {names}.\n")
   }
 
@@ -38,7 +38,7 @@ fn sites_section(plant: Plant, runs: [Run], plan: Plan) -> Text {
     plan.sites.map(index => {
       site = plant.sites[index]
       caught = plan.covered.filter(leak => catches(runs, index, leak))
-      names = caught.map(leak => "{plant.leaks[leak].name}").join(", ")
+      names = name_list(caught.map(leak => plant.leaks[leak].name))
       ["{site.name}", "{site.cell.column}", "{site.cell.row}", money(site.cost), names]
     }),
   )
@@ -107,6 +107,16 @@ fn share(runs: [Run], sites: [Int], leak: Int) -> Text {
 }
 
 pub fn money(amount: Money) -> Text { amount.text().with_commas() }
+
+// Joins names with commas. One that could be read as two names, or as a quoted one, goes in quotes.
+pub fn name_list(names: [Name]) -> Text {
+  names
+    .map(name => {
+      needs_quotes = name.has(',') or name.starts_with(`"`)
+      if needs_quotes { `"` + name.replace(`"`, `""`) + `"` } else { "{name}" }
+    })
+    .join(", ")
+}
 
 // A heading, and below it an indented table if there are any rows.
 pub fn section(heading: Str, columns: [(Str, Align)], rows: [List<Text>]) -> Text {

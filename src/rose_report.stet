@@ -1,7 +1,7 @@
 // The plan for a wind rose as the engineer reads it.
 import parallel
 import ./plant { Money, Percent, Plant }
-import ./report { avoided_lines, money, section }
+import ./report { avoided_lines, money, name_list, section }
 import ./rose_plan { RosePlan }
 import ./simulation { Run }
 import ./year { Year }
@@ -35,7 +35,7 @@ fn sites_section(plant: Plant, year: Year, plan: RosePlan, leaks: [Int]) -> Text
       money(site.cost),
       money(spent),
       "{means[at]}%",
-      needing.map(leak => "{plant.leaks[leak].name}").join(", "),
+      name_list(needing.map(leak => plant.leaks[leak].name)),
     ])
   }
 
@@ -93,7 +93,7 @@ fn uncatchable_section(plant: Plant, year: Year, plan: RosePlan, uncovered: [Int
         "{plant.deadline_of(leak)} s",
         "{year.percent_detected(plan.sites, index)}%",
         "{year.percent_detected(all_sites, index)}%",
-        plan.uncatchable_in[index].map(wind => "{year.winds[wind].name}").join(", "),
+        name_list(plan.uncatchable_in[index].map(wind => year.winds[wind].name)),
       ]
     }),
   )
