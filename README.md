@@ -147,6 +147,10 @@ Greedy choice doesn't always find the cheapest plan.
 - "Covered" speaks of the simulated runs alone. Another seed or more runs may give another plan, and
   a real wind may do what none of them did.
 - A detector in a leak's cell is at the leak, however wide the cell is.
+- **A site within a meter or two of a leak can count on any side of it,** even upwind in a strong
+  wind. The gas starts as a cloud around the leak, with a standard deviation of 0.5 m, which ends
+  2.5 m from its center. What happens so near a real leak depends on its hole and its jet, which
+  the plant doesn't describe, so such a site needs the engineer's own judgment.
 - These are accepted without a warning: winds below about 1 m/s, where the formulas are poor; names
   that differ only by letters that look alike, such as a Latin and a Cyrillic A; and so many runs or
   so long a deadline that the work takes hours.

@@ -916,3 +916,35 @@ test "names are quoted in a rose's lists too" with scenarios {
 
     """)
 }
+
+test "a site just upwind of a leak catches it, even in a strong wind" with scenarios {
+  described = """
+    \{
+      "grid": \{ "columns": 40, "rows": 40, "cell_m": 1 },
+      "wind": \{ "from_degrees": 270, "speed_m_per_s": 15, "wander_degrees": 0 },
+      "alarm_mg_per_m3": 25,
+      "deadline_s": 30,
+      "leaks": [
+        \{ "name": "pump", "cell": \{ "column": 10, "row": 10 }, "rate_g_per_s": 40 }
+      ],
+      "sites": [
+        \{ "name": "upwind post", "cell": \{ "column": 9, "row": 10 }, "cost": 100 },
+        \{ "name": "downwind post", "cell": \{ "column": 15, "row": 10 }, "cost": 500 }
+      ]
+    }
+    """
+  expect_report(described, "plant.json --runs 5", 0, """
+    Simulated 5 runs with seed 1.
+
+    Plan: 1 detector, total cost 100.00
+      Site         Column  Row    Cost  Catches
+      upwind post       9   10  100.00  pump
+
+    Covered leaks: 1 of 1
+      Leak  Deadline  Slowest alarm  At site
+      pump      30 s            1 s  upwind post
+
+    Leaks that no site can catch in every run: 0
+
+    """)
+}
