@@ -128,6 +128,13 @@ pub fn make_plan(plant: Plant, runs: [Run]) -> Plan uses nothing {
   }
 
   leaks = List.filled_by(plant.leaks.size, leak => leak)
+
+  // The two lists are made by opposite tests, so their sizes add up.
+  prove every leak in leaks {
+    sites.any(site => candidates[site].targets.has(leak))
+      == candidates.any(candidate => candidate.targets.has(leak))
+  }
+
   Plan {
     sites,
     total_cost: sites.sum(site => plant.sites[site].cost),
