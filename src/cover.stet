@@ -361,7 +361,6 @@ proof fn sum_of_part(part: [Int], whole: [Int], value: fn(Int) -> Int) {
 
   last = part.last() else return
   if whole.find(last) is some(at) {
-    sum_without(whole, at, value)
     sum_of_part(part[..part.size - 1], whole.without(at), value)
   } else {
     sum_of_part(part[..part.size - 1], whole, value)
