@@ -107,8 +107,8 @@ spec fn gain_after(candidates: [Candidate], weights: [Weight], chosen: [Int], si
 }
 
 // A site ranks above another if it has more gain per cost, then if it has more gain, and then if
-// it's listed first. But a site to avoid ranks below any other that gains something. Among those to
-// avoid, more gain comes first, then the lower cost, and then the one that's listed first.
+// it's listed first. But a site to avoid ranks below any unmarked one that gains something. Among
+// those to avoid, more gain comes first, then the lower cost, and then the one that's listed first.
 spec fn ranks_first(
   candidates: [Candidate],
   site: Int,

@@ -108,14 +108,11 @@ fn share(runs: [Run], sites: [Int], leak: Int) -> Text {
 
 pub fn money(amount: Money) -> Text { amount.text().with_commas() }
 
-// Joins names with commas. One that could be read as two names, or as a quoted one, goes in quotes.
-pub fn name_list(names: [Name]) -> Text {
-  names
-    .map(name => {
-      needs_quotes = name.has(',') or name.starts_with(`"`)
-      if needs_quotes { `"` + name.replace(`"`, `""`) + `"` } else { "{name}" }
-    })
-    .join(", ")
+pub fn name_list(names: [Name]) -> Text { names.map(name => as_listed(name)).join(", ") }
+
+// A name that could be read as two names, or as a quoted one, goes in quotes.
+fn as_listed(name: Str) -> Text {
+  if name.has(',') or name.starts_with(`"`) { `"` + name.replace(`"`, `""`) + `"` } else { name }
 }
 
 // A heading, and below it an indented table if there are any rows.
