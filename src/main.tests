@@ -22,6 +22,19 @@ fn with_tool(scene: fn()) {
   scenarios.run(main, autostart: false, files: [("yard.json", yard_json)], scene)
 }
 
+pub fn expect_report(plant_json: Str, options: Str, exit_code: u8, report: Str) {
+  scenarios.run(main, autostart: false, files: [("plant.json", plant_json)], () => {
+    expect run_command("plant.json {options}") == CommandResult { exit_code, stdout: report }
+  })
+}
+
+pub fn expect_refusal(plant_json: Str, message: Str) {
+  with_tool(() => {
+    expect run_command("", input: plant_json)
+      == CommandResult { exit_code: 2, stderr: "leakplan: {message}\n" }
+  })
+}
+
 test "a plant is read from a file or from standard input" with scenarios {
   with_tool(() => {
     expected = CommandResult { stdout: yard_report }
@@ -103,12 +116,6 @@ test "with a rose, the exit code says whether each leak is covered in every wind
   })
 }
 
-fn expect_report(plant_json: Str, arguments: Str, exit_code: u8, report: Str) {
-  scenarios.run(main, autostart: false, files: [("plant.json", plant_json)], () => {
-    expect run_command(arguments) == CommandResult { exit_code, stdout: report }
-  })
-}
-
 const two_winds_json = """
   \{
     "grid": \{ "columns": 40, "rows": 40, "cell_m": 2 },
@@ -131,230 +138,6 @@ const two_winds_json = """
   }
   """
 
-test "each of two opposite winds gets a detector" with scenarios {
-  expect_report(two_winds_json, "plant.json", 0, """
-    Simulated 100 runs per wind with seed 1.
-    Winds: 2, making up 97.50% of the year.
-
-    Plan: 2 detectors, total cost 1,400.00
-      Site       Column  Row    Cost  Cost so far  Detected so far  Needed for
-      east wall      28   20  900.00       900.00           77.50%  pump
-      west wall      12   20  500.00     1,400.00           97.50%  pump
-
-    Covered leaks: 1 of 1
-      Leak  Deadline  Slowest alarm  In wind
-      pump      30 s            7 s  east
-
-    Leaks that can't be caught in every wind: 0
-
-    """)
-}
-
-test "a leak that's uncatchable in one wind is covered in its others" with scenarios {
-  described = """
-    \{
-      "grid": \{ "columns": 40, "rows": 40, "cell_m": 2 },
-      "winds": [
-        \{ "name": "west", "percent": 50,
-          "from_degrees": 270, "speed_m_per_s": 3, "wander_degrees": 0 },
-        \{ "name": "east", "percent": 30,
-          "from_degrees": 90, "speed_m_per_s": 3, "wander_degrees": 0 },
-        \{ "name": "south", "percent": 20,
-          "from_degrees": 180, "speed_m_per_s": 3, "wander_degrees": 0 }
-      ],
-      "alarm_mg_per_m3": 25,
-      "deadline_s": 30,
-      "leaks": [
-        \{ "name": "tank", "cell": \{ "column": 20, "row": 10 }, "rate_g_per_s": 20 },
-        \{ "name": "valve", "cell": \{ "column": 20, "row": 25 }, "rate_g_per_s": 20,
-          "deadline_s": 10 },
-        \{ "name": "vent", "cell": \{ "column": 39, "row": 39 }, "rate_g_per_s": 20 }
-      ],
-      "sites": [
-        \{ "name": "A", "cell": \{ "column": 28, "row": 10 }, "cost": 1000 },
-        \{ "name": "B", "cell": \{ "column": 12, "row": 10 }, "cost": 1000 },
-        \{ "name": "C", "cell": \{ "column": 20, "row": 29 }, "cost": 1200 },
-        \{ "name": "D", "cell": \{ "column": 26, "row": 25 }, "cost": 800 },
-        \{ "name": "E", "cell": \{ "column": 2, "row": 25 }, "cost": 100 }
-      ]
-    }
-    """
-  expect_report(described, "plant.json --runs 3", 1, """
-    Simulated 3 runs per wind with seed 1.
-    Winds: 3, making up 100.00% of the year.
-
-    Plan: 4 detectors, total cost 4,000.00
-      Site  Column  Row      Cost  Cost so far  Detected so far  Needed for
-      D         26   25    800.00       800.00           16.66%  valve
-      A         28   10  1,000.00     1,800.00           33.33%  tank
-      C         20   29  1,200.00     3,000.00           46.66%  tank, valve
-      B         12   10  1,000.00     4,000.00           56.66%  tank
-
-    Covered leaks: 1 of 3
-      Leak  Deadline  Slowest alarm  In wind
-      tank      30 s           12 s  south
-
-    Leaks that can't be caught in every wind: 2
-      Leak   Deadline  By the plan  By all sites  Uncatchable in
-      valve      10 s       70.00%        70.00%  east
-      vent       30 s        0.00%         0.00%  west, east, south
-
-    """)
-}
-
-test "a free site comes first, and a redundant one is left out of every figure" with scenarios {
-  described = """
-    \{
-      "grid": \{ "columns": 40, "rows": 40, "cell_m": 2 },
-      "winds": [
-        \{ "name": "west", "percent": 50,
-          "from_degrees": 270, "speed_m_per_s": 3, "wander_degrees": 0 },
-        \{ "name": "east", "percent": 50,
-          "from_degrees": 90, "speed_m_per_s": 3, "wander_degrees": 0 }
-      ],
-      "alarm_mg_per_m3": 25,
-      "deadline_s": 30,
-      "leaks": [
-        \{ "name": "left", "cell": \{ "column": 12, "row": 20 }, "rate_g_per_s": 60 },
-        \{ "name": "right", "cell": \{ "column": 24, "row": 20 }, "rate_g_per_s": 60 },
-        \{ "name": "drain", "cell": \{ "column": 18, "row": 5 }, "rate_g_per_s": 60 }
-      ],
-      "sites": [
-        \{ "name": "middle", "cell": \{ "column": 18, "row": 20 }, "cost": 300 },
-        \{ "name": "far west", "cell": \{ "column": 4, "row": 20 }, "cost": 700 },
-        \{ "name": "far east", "cell": \{ "column": 32, "row": 20 }, "cost": 700 },
-        \{ "name": "sump", "cell": \{ "column": 18, "row": 5 }, "cost": 0 }
-      ]
-    }
-    """
-  expect_report(described, "plant.json --runs 1", 0, """
-    Simulated 1 run per wind with seed 1.
-    Winds: 2, making up 100.00% of the year.
-
-    Plan: 3 detectors, total cost 1,400.00
-      Site      Column  Row    Cost  Cost so far  Detected so far  Needed for
-      sump          18    5    0.00         0.00           33.33%  drain
-      far west       4   20  700.00       700.00           66.66%  left, right
-      far east      32   20  700.00     1,400.00          100.00%  left, right
-
-    Covered leaks: 3 of 3
-      Leak   Deadline  Slowest alarm  In wind
-      left       30 s           12 s  west
-      right      30 s           12 s  east
-      drain      30 s            1 s  west
-
-    Leaks that can't be caught in every wind: 0
-
-    """)
-}
-
-test "a rose of one wind lets two detectors share a leak" with scenarios {
-  described = """
-    \{
-      "grid": \{ "columns": 40, "rows": 30, "cell_m": 2 },
-      "winds": [
-        \{ "name": "west", "percent": 100,
-          "from_degrees": 270, "speed_m_per_s": 2.5, "wander_degrees": 25, "stability": "C" }
-      ],
-      "alarm_mg_per_m3": 25,
-      "deadline_s": 60,
-      "leaks": [
-        \{ "name": "tank A", "cell": \{ "column": 5, "row": 20 }, "rate_g_per_s": 40 },
-        \{ "name": "tank B", "cell": \{ "column": 5, "row": 16 }, "rate_g_per_s": 40 },
-        \{ "name": "pump seal", "cell": \{ "column": 14, "row": 18 }, "rate_g_per_s": 8,
-          "deadline_s": 30 },
-        \{ "name": "loading arm", "cell": \{ "column": 10, "row": 6 }, "rate_g_per_s": 25 },
-        \{ "name": "sample tap", "cell": \{ "column": 22, "row": 26 }, "rate_g_per_s": 1 }
-      ],
-      "sites": [
-        \{ "name": "bund wall", "cell": \{ "column": 10, "row": 20 }, "cost": 900 },
-        \{ "name": "pipe rack", "cell": \{ "column": 19, "row": 18 }, "cost": 1400 },
-        \{ "name": "lamp post", "cell": \{ "column": 18, "row": 6 }, "cost": 750 },
-        \{ "name": "control room", "cell": \{ "column": 30, "row": 12 }, "cost": 2600 },
-        \{ "name": "north gate", "cell": \{ "column": 30, "row": 28 }, "cost": 600 },
-        \{ "name": "east fence", "cell": \{ "column": 32, "row": 25 }, "cost": 650 }
-      ]
-    }
-    """
-  expect_report(described, "plant.json", 0, """
-    Simulated 100 runs per wind with seed 1.
-    Winds: 1, making up 100.00% of the year.
-
-    Plan: 4 detectors, total cost 3,400.00
-      Site        Column  Row      Cost  Cost so far  Detected so far  Needed for
-      east fence      32   25    650.00       650.00           52.40%  sample tap
-      lamp post       18    6    750.00     1,400.00           72.40%  loading arm
-      pipe rack       19   18  1,400.00     2,800.00           98.40%  tank A, tank B, pump seal
-      north gate      30   28    600.00     3,400.00          100.00%  sample tap
-
-    Covered leaks: 5 of 5
-      Leak         Deadline  Slowest alarm  In wind
-      tank A           60 s           20 s  west
-      tank B           60 s           54 s  west
-      pump seal        30 s           13 s  west
-      loading arm      60 s           24 s  west
-      sample tap       60 s           45 s  west
-
-    Leaks that can't be caught in every wind: 0
-
-    """)
-}
-
-test "the percentages count the runs of an uncatchable wind" with scenarios {
-  described = """
-    \{
-      "grid": \{ "columns": 40, "rows": 40, "cell_m": 2 },
-      "winds": [
-        \{ "name": "gusty southwest", "percent": 60.25,
-          "from_degrees": 243, "speed_m_per_s": 3, "wander_degrees": 70 },
-        \{ "name": "south", "percent": 35,
-          "from_degrees": 196, "speed_m_per_s": 3, "wander_degrees": 0 }
-      ],
-      "alarm_mg_per_m3": 25,
-      "deadline_s": 30,
-      "leaks": [
-        \{ "name": "pump", "cell": \{ "column": 10, "row": 10 }, "rate_g_per_s": 10,
-          "deadline_s": 17 }
-      ],
-      "sites": [
-        \{ "name": "fence", "cell": \{ "column": 22, "row": 14 }, "cost": 100 },
-        \{ "name": "mast", "cell": \{ "column": 12, "row": 17 }, "cost": 900 }
-      ]
-    }
-    """
-  expect_report(described, "plant.json --runs 7 --seed 4", 1, """
-    Simulated 7 runs per wind with seed 4.
-    Winds: 2, making up 95.25% of the year.
-
-    Plan: 1 detector, total cost 900.00
-      Site  Column  Row    Cost  Cost so far  Detected so far  Needed for
-      mast      12   17  900.00       900.00           69.42%  pump
-
-    Covered leaks: 0 of 1
-
-    Leaks that can't be caught in every wind: 1
-      Leak  Deadline  By the plan  By all sites  Uncatchable in
-      pump      17 s       69.42%        86.64%  gusty southwest
-
-    """)
-}
-
-test "a bad rose exits with 2, and the message names what's wrong" with scenarios {
-  (part, replacement, message) = each(
-    (`"percent": 20`, `"percent": 22.51`, "the winds' percents total 100.01, which is over 100"),
-    (
-      `"deadline_s": 30`,
-      `"deadline_s": 30, "wind": { "from_degrees": 270, "speed_m_per_s": 3 }`,
-      "exactly one of wind and winds is needed",
-    ),
-    (`"name": "east",`, `"name": "west ",`, `two winds are named "west"`),
-  )
-  with_tool(() => {
-    expect run_command("", input: two_winds_json.replace(part, replacement))
-      == CommandResult { exit_code: 2, stderr: "leakplan: {message}\n" }
-  })
-}
-
 const marked_json = """
   \{
     "grid": \{ "columns": 40, "rows": 40, "cell_m": 2 },
@@ -374,7 +157,7 @@ const marked_json = """
   """
 
 test "the cheapest site is passed over if it's marked" with scenarios {
-  expect_report(marked_json, "plant.json", 0, """
+  expect_report(marked_json, "", 0, """
     Simulated 100 runs with seed 1.
     Sites to avoid: 1 of 3.
 
@@ -412,7 +195,7 @@ test "a free site to avoid is passed over, though it catches every leak" with sc
       ]
     }
     """
-  expect_report(described, "plant.json --runs 5", 0, """
+  expect_report(described, "--runs 5", 0, """
     Simulated 5 runs with seed 1.
     Sites to avoid: 2 of 4.
 
@@ -448,7 +231,7 @@ test "a mark of false changes nothing in the report" with scenarios {
       ]
     }
     """
-  expect_report(described, "plant.json --runs 5", 0, """
+  expect_report(described, "--runs 5", 0, """
     Simulated 5 runs with seed 1.
 
     Plan: 1 detector, total cost 300.00
@@ -488,7 +271,7 @@ const marked_rose_json = """
   """
 
 test "a site to avoid is passed over, though it would serve both winds" with scenarios {
-  expect_report(marked_rose_json, "plant.json --runs 5", 0, """
+  expect_report(marked_rose_json, "--runs 5", 0, """
     Simulated 5 runs per wind with seed 1.
     Winds: 2, making up 97.50% of the year.
     Sites to avoid: 1 of 3.
@@ -527,7 +310,7 @@ test "a site to avoid counts among all sites, and may be the best site" with sce
       ]
     }
     """
-  expect_report(described, "plant.json --runs 10", 1, """
+  expect_report(described, "--runs 10", 1, """
     Simulated 10 runs with seed 1.
     Sites to avoid: 2 of 4.
 
@@ -569,7 +352,7 @@ test "a site to avoid counts in the percentage for all sites" with scenarios {
       ]
     }
     """
-  expect_report(described, "plant.json --runs 10", 1, """
+  expect_report(described, "--runs 10", 1, """
     Simulated 10 runs per wind with seed 1.
     Winds: 2, making up 90.00% of the year.
     Sites to avoid: 2 of 3.
@@ -601,12 +384,12 @@ test "a bad mark exits with 2, and the message names the field" with scenarios {
 test "a leak that only a site to avoid can catch is still covered" with scenarios {
   described = yard_json.replace("1250.5", `1250.5, "avoid": true`)
   marks = "Sites to avoid: 1 of 2.\nChosen as a last resort: east.\n"
-  expect_report(described, "plant.json", 0, yard_report.replace("seed 1.\n", "seed 1.\n{marks}"))
+  expect_report(described, "", 0, yard_report.replace("seed 1.\n", "seed 1.\n{marks}"))
 }
 
 test "a wind in which only a site to avoid can catch a leak is still covered" with scenarios {
   described = two_winds_json.replace(`"cost": 900`, `"cost": 900, "avoid": true`)
-  expect_report(described, "plant.json --runs 5", 0, """
+  expect_report(described, "--runs 5", 0, """
     Simulated 5 runs per wind with seed 1.
     Winds: 2, making up 97.50% of the year.
     Sites to avoid: 1 of 3.
@@ -647,7 +430,7 @@ test "one dear site to avoid is chosen over two cheap ones" with scenarios {
       ]
     }
     """
-  expect_report(described, "plant.json", 0, """
+  expect_report(described, "", 0, """
     Simulated 100 runs with seed 1.
     Sites to avoid: 3 of 3.
     Chosen as a last resort: pipe bridge.
@@ -692,7 +475,7 @@ test "of sites to avoid with equal gains, the cheaper is chosen, then the first"
       ]
     }
     """
-  expect_report(described, "plant.json --runs 5", 0, """
+  expect_report(described, "--runs 5", 0, """
     Simulated 5 runs with seed 1.
     Sites to avoid: 7 of 8.
     Chosen as a last resort: pipe bridge, stack.
@@ -742,7 +525,7 @@ test "one dear site to avoid is chosen over a cheap one for each wind" with scen
       ]
     }
     """
-  expect_report(described, "plant.json --runs 5", 0, """
+  expect_report(described, "--runs 5", 0, """
     Simulated 5 runs per wind with seed 1.
     Winds: 2, making up 97.50% of the year.
     Sites to avoid: 3 of 4.
@@ -787,7 +570,7 @@ test "in a rose, sites to avoid are ranked by weight, and not by leaks" with sce
       ]
     }
     """
-  expect_report(described, "plant.json --runs 5", 1, """
+  expect_report(described, "--runs 5", 1, """
     Simulated 5 runs per wind with seed 1.
     Winds: 2, making up 80.00% of the year.
     Sites to avoid: 2 of 2.
@@ -853,7 +636,7 @@ test "a name in a list is quoted if it holds a comma or starts with a quote" wit
       ]
     }
     """
-  expect_report(described, "plant.json --runs 5", 0, """
+  expect_report(described, "--runs 5", 0, """
     Simulated 5 runs with seed 1.
     Sites to avoid: 1 of 2.
     Chosen as a last resort: "rack, level 2".
@@ -899,7 +682,7 @@ test "names are quoted in a rose's lists too" with scenarios {
       ]
     }
     """
-  expect_report(described, "plant.json --runs 5", 1, """
+  expect_report(described, "--runs 5", 1, """
     Simulated 5 runs per wind with seed 1.
     Winds: 3, making up 90.00% of the year.
 
@@ -933,7 +716,7 @@ test "a site just upwind of a leak catches it, even in a strong wind" with scena
       ]
     }
     """
-  expect_report(described, "plant.json --runs 5", 0, """
+  expect_report(described, "--runs 5", 0, """
     Simulated 5 runs with seed 1.
 
     Plan: 1 detector, total cost 100.00
