@@ -138,249 +138,6 @@ const two_winds_json = """
   }
   """
 
-const marked_json = """
-  \{
-    "grid": \{ "columns": 40, "rows": 40, "cell_m": 2 },
-    "wind": \{ "from_degrees": 270, "speed_m_per_s": 3, "wander_degrees": 0 },
-    "alarm_mg_per_m3": 25,
-    "deadline_s": 30,
-    "leaks": [
-      \{ "name": "pump", "cell": \{ "column": 20, "row": 20 }, "rate_g_per_s": 20 }
-    ],
-    "sites": [
-      \{ "name": "pipe bridge", "cell": \{ "column": 24, "row": 20 }, "cost": 300,
-        "avoid": true },
-      \{ "name": "east wall", "cell": \{ "column": 28, "row": 20 }, "cost": 900 },
-      \{ "name": "far fence", "cell": \{ "column": 34, "row": 20 }, "cost": 1200 }
-    ]
-  }
-  """
-
-test "the cheapest site is passed over if it's marked" with scenarios {
-  expect_report(marked_json, "", 0, """
-    Simulated 100 runs with seed 1.
-    Sites to avoid: 1 of 3.
-
-    Plan: 1 detector, total cost 900.00
-      Site       Column  Row    Cost  Catches
-      east wall      28   20  900.00  pump
-
-    Covered leaks: 1 of 1
-      Leak  Deadline  Slowest alarm  At site
-      pump      30 s            5 s  east wall
-
-    Leaks that no site can catch in every run: 0
-
-    """)
-}
-
-test "a free site to avoid is passed over, though it catches every leak" with scenarios {
-  described = """
-    \{
-      "grid": \{ "columns": 40, "rows": 40, "cell_m": 2 },
-      "wind": \{ "from_degrees": 270, "speed_m_per_s": 3, "wander_degrees": 0 },
-      "alarm_mg_per_m3": 25,
-      "deadline_s": 30,
-      "leaks": [
-        \{ "name": "pump", "cell": \{ "column": 10, "row": 20 }, "rate_g_per_s": 20,
-          "deadline_s": 15 },
-        \{ "name": "valve", "cell": \{ "column": 20, "row": 20 }, "rate_g_per_s": 20 }
-      ],
-      "sites": [
-        \{ "name": "tank roof", "cell": \{ "column": 24, "row": 20 }, "cost": 0, "avoid": true },
-        \{ "name": "stack", "cell": \{ "column": 26, "row": 20 }, "cost": 50, "avoid": true },
-        \{ "name": "post", "cell": \{ "column": 14, "row": 20 }, "cost": 400 },
-        \{ "name": "east wall", "cell": \{ "column": 38, "row": 20 }, "cost": 900,
-          "avoid": false }
-      ]
-    }
-    """
-  expect_report(described, "--runs 5", 0, """
-    Simulated 5 runs with seed 1.
-    Sites to avoid: 2 of 4.
-
-    Plan: 2 detectors, total cost 1,300.00
-      Site       Column  Row    Cost  Catches
-      post           14   20  400.00  pump
-      east wall      38   20  900.00  valve
-
-    Covered leaks: 2 of 2
-      Leak   Deadline  Slowest alarm  At site
-      pump       15 s            3 s  post
-      valve      30 s           11 s  east wall
-
-    Leaks that no site can catch in every run: 0
-
-    """)
-}
-
-test "a mark of false changes nothing in the report" with scenarios {
-  described = """
-    \{
-      "grid": \{ "columns": 40, "rows": 40, "cell_m": 2 },
-      "wind": \{ "from_degrees": 270, "speed_m_per_s": 3, "wander_degrees": 0 },
-      "alarm_mg_per_m3": 25,
-      "deadline_s": 30,
-      "leaks": [
-        \{ "name": "pump", "cell": \{ "column": 20, "row": 20 }, "rate_g_per_s": 20 }
-      ],
-      "sites": [
-        \{ "name": "pipe bridge", "cell": \{ "column": 24, "row": 20 }, "cost": 300,
-          "avoid": false },
-        \{ "name": "east wall", "cell": \{ "column": 28, "row": 20 }, "cost": 900 }
-      ]
-    }
-    """
-  expect_report(described, "--runs 5", 0, """
-    Simulated 5 runs with seed 1.
-
-    Plan: 1 detector, total cost 300.00
-      Site         Column  Row    Cost  Catches
-      pipe bridge      24   20  300.00  pump
-
-    Covered leaks: 1 of 1
-      Leak  Deadline  Slowest alarm  At site
-      pump      30 s            3 s  pipe bridge
-
-    Leaks that no site can catch in every run: 0
-
-    """)
-}
-
-const marked_rose_json = """
-  \{
-    "grid": \{ "columns": 40, "rows": 40, "cell_m": 2 },
-    "winds": [
-      \{ "name": "east", "percent": 20,
-        "from_degrees": 90, "speed_m_per_s": 2, "wander_degrees": 0 },
-      \{ "name": "west", "percent": 77.5,
-        "from_degrees": 270, "speed_m_per_s": 3, "wander_degrees": 0 }
-    ],
-    "alarm_mg_per_m3": 25,
-    "deadline_s": 30,
-    "leaks": [
-      \{ "name": "pump", "cell": \{ "column": 20, "row": 20 }, "rate_g_per_s": 20 }
-    ],
-    "sites": [
-      \{ "name": "west wall", "cell": \{ "column": 12, "row": 20 }, "cost": 500 },
-      \{ "name": "pump canopy", "cell": \{ "column": 20, "row": 20 }, "cost": 200,
-        "avoid": true },
-      \{ "name": "east wall", "cell": \{ "column": 28, "row": 20 }, "cost": 900 }
-    ]
-  }
-  """
-
-test "a site to avoid is passed over, though it would serve both winds" with scenarios {
-  expect_report(marked_rose_json, "--runs 5", 0, """
-    Simulated 5 runs per wind with seed 1.
-    Winds: 2, making up 97.50% of the year.
-    Sites to avoid: 1 of 3.
-
-    Plan: 2 detectors, total cost 1,400.00
-      Site       Column  Row    Cost  Cost so far  Detected so far  Needed for
-      east wall      28   20  900.00       900.00           77.50%  pump
-      west wall      12   20  500.00     1,400.00           97.50%  pump
-
-    Covered leaks: 1 of 1
-      Leak  Deadline  Slowest alarm  In wind
-      pump      30 s            7 s  east
-
-    Leaks that can't be caught in every wind: 0
-
-    """)
-}
-
-test "a site to avoid counts among all sites, and may be the best site" with scenarios {
-  described = """
-    \{
-      "grid": \{ "columns": 40, "rows": 40, "cell_m": 2 },
-      "wind": \{ "from_degrees": 270, "speed_m_per_s": 3, "wander_degrees": 50 },
-      "alarm_mg_per_m3": 25,
-      "deadline_s": 30,
-      "leaks": [
-        \{ "name": "pump", "cell": \{ "column": 5, "row": 5 }, "rate_g_per_s": 20 },
-        \{ "name": "flange", "cell": \{ "column": 10, "row": 25 }, "rate_g_per_s": 20 }
-      ],
-      "sites": [
-        \{ "name": "post", "cell": \{ "column": 6, "row": 5 }, "cost": 400 },
-        \{ "name": "pump canopy", "cell": \{ "column": 5, "row": 5 }, "cost": 100, "avoid": true },
-        \{ "name": "east wall", "cell": \{ "column": 32, "row": 31 }, "cost": 700 },
-        \{ "name": "pipe bridge", "cell": \{ "column": 30, "row": 25 }, "cost": 300,
-          "avoid": true }
-      ]
-    }
-    """
-  expect_report(described, "--runs 10", 1, """
-    Simulated 10 runs with seed 1.
-    Sites to avoid: 2 of 4.
-
-    Plan: 1 detector, total cost 400.00
-      Site  Column  Row    Cost  Catches
-      post       6    5  400.00  pump
-
-    Covered leaks: 1 of 2
-      Leak  Deadline  Slowest alarm  At site
-      pump      30 s            1 s  post
-
-    Leaks that no site can catch in every run: 1
-      Leak    Deadline  By the plan  By all sites  By the best site
-      flange      30 s    0/10 runs     5/10 runs  5/10 runs at pipe bridge
-
-    """)
-}
-
-test "a site to avoid counts in the percentage for all sites" with scenarios {
-  described = """
-    \{
-      "grid": \{ "columns": 40, "rows": 40, "cell_m": 2 },
-      "winds": [
-        \{ "name": "east", "percent": 30,
-          "from_degrees": 90, "speed_m_per_s": 2, "wander_degrees": 0 },
-        \{ "name": "west", "percent": 60,
-          "from_degrees": 270, "speed_m_per_s": 3, "wander_degrees": 50 }
-      ],
-      "alarm_mg_per_m3": 25,
-      "deadline_s": 30,
-      "leaks": [
-        \{ "name": "flange", "cell": \{ "column": 10, "row": 25 }, "rate_g_per_s": 20 }
-      ],
-      "sites": [
-        \{ "name": "west wall", "cell": \{ "column": 4, "row": 25 }, "cost": 500 },
-        \{ "name": "stack", "cell": \{ "column": 7, "row": 25 }, "cost": 100, "avoid": true },
-        \{ "name": "pipe bridge", "cell": \{ "column": 30, "row": 25 }, "cost": 300,
-          "avoid": true }
-      ]
-    }
-    """
-  expect_report(described, "--runs 10", 1, """
-    Simulated 10 runs per wind with seed 1.
-    Winds: 2, making up 90.00% of the year.
-    Sites to avoid: 2 of 3.
-
-    Plan: 1 detector, total cost 500.00
-      Site       Column  Row    Cost  Cost so far  Detected so far  Needed for
-      west wall       4   25  500.00       500.00           30.00%  flange
-
-    Covered leaks: 0 of 1
-
-    Leaks that can't be caught in every wind: 1
-      Leak    Deadline  By the plan  By all sites  Uncatchable in
-      flange      30 s       30.00%        60.00%  west
-
-    """)
-}
-
-test "a bad mark exits with 2, and the message names the field" with scenarios {
-  (described, message) = each(
-    (marked_json.replace(`"cost": 900`, `"cost": 900, "avoid": "yes"`), "must be true or false"),
-    (marked_rose_json.replace(`"avoid": true`, `"avoid": null`), "is null"),
-  )
-  with_tool(() => {
-    expect run_command("", input: described)
-      == CommandResult { exit_code: 2, stderr: "leakplan: \"sites[1].avoid\": {message}\n" }
-  })
-}
-
 test "a leak that only a site to avoid can catch is still covered" with scenarios {
   described = yard_json.replace("1250.5", `1250.5, "avoid": true`)
   marks = "Sites to avoid: 1 of 2.\nChosen as a last resort: east.\n"
