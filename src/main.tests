@@ -3,7 +3,7 @@ import json
 import server/scenarios { CommandResult, run_command, start_command }
 import ./samples { rose_json, yard, yard_json }
 
-const yard_report = """
+pub const yard_report = """
   Simulated 100 runs with seed 1.
 
   Plan: 1 detector, total cost 1,250.50
@@ -114,239 +114,6 @@ test "with a rose, the exit code says whether each leak is covered in every wind
     expect partly.exit_code == 1
     expect partly.stdout.ends_with("  valve      30 s       70.00%        70.00%  land\n")
   })
-}
-
-const two_winds_json = """
-  \{
-    "grid": \{ "columns": 40, "rows": 40, "cell_m": 2 },
-    "winds": [
-      \{ "name": "east", "percent": 20,
-        "from_degrees": 90, "speed_m_per_s": 2, "wander_degrees": 0 },
-      \{ "name": "west", "percent": 77.5,
-        "from_degrees": 270, "speed_m_per_s": 3, "wander_degrees": 0 }
-    ],
-    "alarm_mg_per_m3": 25,
-    "deadline_s": 30,
-    "leaks": [
-      \{ "name": "pump", "cell": \{ "column": 20, "row": 20 }, "rate_g_per_s": 20 }
-    ],
-    "sites": [
-      \{ "name": "west wall", "cell": \{ "column": 12, "row": 20 }, "cost": 500 },
-      \{ "name": "east wall", "cell": \{ "column": 28, "row": 20 }, "cost": 900 },
-      \{ "name": "gate", "cell": \{ "column": 20, "row": 35 }, "cost": 100 }
-    ]
-  }
-  """
-
-test "a leak that only a site to avoid can catch is still covered" with scenarios {
-  described = yard_json.replace("1250.5", `1250.5, "avoid": true`)
-  marks = "Sites to avoid: 1 of 2.\nChosen as a last resort: east.\n"
-  expect_report(described, "", 0, yard_report.replace("seed 1.\n", "seed 1.\n{marks}"))
-}
-
-test "a wind in which only a site to avoid can catch a leak is still covered" with scenarios {
-  described = two_winds_json.replace(`"cost": 900`, `"cost": 900, "avoid": true`)
-  expect_report(described, "--runs 5", 0, """
-    Simulated 5 runs per wind with seed 1.
-    Winds: 2, making up 97.50% of the year.
-    Sites to avoid: 1 of 3.
-    Chosen as a last resort: east wall.
-
-    Plan: 2 detectors, total cost 1,400.00
-      Site       Column  Row    Cost  Cost so far  Detected so far  Needed for
-      west wall      12   20  500.00       500.00           20.00%  pump
-      east wall      28   20  900.00     1,400.00           97.50%  pump
-
-    Covered leaks: 1 of 1
-      Leak  Deadline  Slowest alarm  In wind
-      pump      30 s            7 s  east
-
-    Leaks that can't be caught in every wind: 0
-
-    """)
-}
-
-test "one dear site to avoid is chosen over two cheap ones" with scenarios {
-  described = """
-    \{
-      "grid": \{ "columns": 40, "rows": 40, "cell_m": 2 },
-      "wind": \{ "from_degrees": 270, "speed_m_per_s": 3, "wander_degrees": 0 },
-      "alarm_mg_per_m3": 25,
-      "deadline_s": 30,
-      "leaks": [
-        \{ "name": "pump", "cell": \{ "column": 10, "row": 18 }, "rate_g_per_s": 20 },
-        \{ "name": "valve", "cell": \{ "column": 10, "row": 22 }, "rate_g_per_s": 20 }
-      ],
-      "sites": [
-        \{ "name": "pump canopy", "cell": \{ "column": 12, "row": 18 }, "cost": 100,
-          "avoid": true },
-        \{ "name": "valve canopy", "cell": \{ "column": 12, "row": 22 }, "cost": 100,
-          "avoid": true },
-        \{ "name": "pipe bridge", "cell": \{ "column": 30, "row": 20 }, "cost": 900,
-          "avoid": true }
-      ]
-    }
-    """
-  expect_report(described, "", 0, """
-    Simulated 100 runs with seed 1.
-    Sites to avoid: 3 of 3.
-    Chosen as a last resort: pipe bridge.
-
-    Plan: 1 detector, total cost 900.00
-      Site         Column  Row    Cost  Catches
-      pipe bridge      30   20  900.00  pump, valve
-
-    Covered leaks: 2 of 2
-      Leak   Deadline  Slowest alarm  At site
-      pump       30 s           13 s  pipe bridge
-      valve      30 s           13 s  pipe bridge
-
-    Leaks that no site can catch in every run: 0
-
-    """)
-}
-
-test "of sites to avoid with equal gains, the cheaper is chosen, then the first" with scenarios {
-  described = """
-    \{
-      "grid": \{ "columns": 40, "rows": 40, "cell_m": 2 },
-      "wind": \{ "from_degrees": 270, "speed_m_per_s": 3, "wander_degrees": 0 },
-      "alarm_mg_per_m3": 25,
-      "deadline_s": 30,
-      "leaks": [
-        \{ "name": "drain", "cell": \{ "column": 10, "row": 2 }, "rate_g_per_s": 20 },
-        \{ "name": "pump", "cell": \{ "column": 10, "row": 18 }, "rate_g_per_s": 20 },
-        \{ "name": "valve", "cell": \{ "column": 10, "row": 22 }, "rate_g_per_s": 20 },
-        \{ "name": "vent", "cell": \{ "column": 10, "row": 37 }, "rate_g_per_s": 20 }
-      ],
-      "sites": [
-        \{ "name": "tank roof", "cell": \{ "column": 12, "row": 2 }, "cost": 700, "avoid": true },
-        \{ "name": "stack", "cell": \{ "column": 14, "row": 2 }, "cost": 300, "avoid": true },
-        \{ "name": "ladder top", "cell": \{ "column": 13, "row": 2 }, "cost": 300, "avoid": true },
-        \{ "name": "pump canopy", "cell": \{ "column": 12, "row": 18 }, "cost": 0, "avoid": true },
-        \{ "name": "valve canopy", "cell": \{ "column": 12, "row": 22 }, "cost": 0, "avoid": true },
-        \{ "name": "pipe bridge", "cell": \{ "column": 30, "row": 20 }, "cost": 5000,
-          "avoid": true },
-        \{ "name": "post", "cell": \{ "column": 14, "row": 37 }, "cost": 400 },
-        \{ "name": "vent hood", "cell": \{ "column": 12, "row": 37 }, "cost": 50, "avoid": true }
-      ]
-    }
-    """
-  expect_report(described, "--runs 5", 0, """
-    Simulated 5 runs with seed 1.
-    Sites to avoid: 7 of 8.
-    Chosen as a last resort: pipe bridge, stack.
-
-    Plan: 3 detectors, total cost 5,700.00
-      Site         Column  Row      Cost  Catches
-      post             14   37    400.00  vent
-      pipe bridge      30   20  5,000.00  pump, valve
-      stack            14    2    300.00  drain
-
-    Covered leaks: 4 of 4
-      Leak   Deadline  Slowest alarm  At site
-      drain      30 s            3 s  stack
-      pump       30 s           13 s  pipe bridge
-      valve      30 s           13 s  pipe bridge
-      vent       30 s            3 s  post
-
-    Leaks that no site can catch in every run: 0
-
-    """)
-}
-
-test "one dear site to avoid is chosen over a cheap one for each wind" with scenarios {
-  described = """
-    \{
-      "grid": \{ "columns": 40, "rows": 40, "cell_m": 2 },
-      "winds": [
-        \{ "name": "east", "percent": 20,
-          "from_degrees": 90, "speed_m_per_s": 2, "wander_degrees": 0 },
-        \{ "name": "west", "percent": 77.5,
-          "from_degrees": 270, "speed_m_per_s": 3, "wander_degrees": 0 }
-      ],
-      "alarm_mg_per_m3": 25,
-      "deadline_s": 30,
-      "leaks": [
-        \{ "name": "pump", "cell": \{ "column": 20, "row": 20 }, "rate_g_per_s": 20 },
-        \{ "name": "valve", "cell": \{ "column": 20, "row": 4 }, "rate_g_per_s": 20 }
-      ],
-      "sites": [
-        \{ "name": "west gantry", "cell": \{ "column": 16, "row": 20 }, "cost": 100,
-          "avoid": true },
-        \{ "name": "east gantry", "cell": \{ "column": 24, "row": 20 }, "cost": 100,
-          "avoid": true },
-        \{ "name": "pump canopy", "cell": \{ "column": 20, "row": 20 }, "cost": 2000,
-          "avoid": true },
-        \{ "name": "valve post", "cell": \{ "column": 20, "row": 4 }, "cost": 600 }
-      ]
-    }
-    """
-  expect_report(described, "--runs 5", 0, """
-    Simulated 5 runs per wind with seed 1.
-    Winds: 2, making up 97.50% of the year.
-    Sites to avoid: 3 of 4.
-    Chosen as a last resort: pump canopy.
-
-    Plan: 2 detectors, total cost 2,600.00
-      Site         Column  Row      Cost  Cost so far  Detected so far  Needed for
-      valve post       20    4    600.00       600.00           48.75%  valve
-      pump canopy      20   20  2,000.00     2,600.00           97.50%  pump
-
-    Covered leaks: 2 of 2
-      Leak   Deadline  Slowest alarm  In wind
-      pump       30 s            1 s  east
-      valve      30 s            1 s  east
-
-    Leaks that can't be caught in every wind: 0
-
-    """)
-}
-
-test "in a rose, sites to avoid are ranked by weight, and not by leaks" with scenarios {
-  described = """
-    \{
-      "grid": \{ "columns": 40, "rows": 40, "cell_m": 2 },
-      "winds": [
-        \{ "name": "east", "percent": 20,
-          "from_degrees": 90, "speed_m_per_s": 2, "wander_degrees": 0 },
-        \{ "name": "south", "percent": 60,
-          "from_degrees": 180, "speed_m_per_s": 3, "wander_degrees": 0 }
-      ],
-      "alarm_mg_per_m3": 25,
-      "deadline_s": 30,
-      "leaks": [
-        \{ "name": "pump", "cell": \{ "column": 20, "row": 20 }, "rate_g_per_s": 20 },
-        \{ "name": "valve", "cell": \{ "column": 14, "row": 20 }, "rate_g_per_s": 20 }
-      ],
-      "sites": [
-        \{ "name": "west gantry", "cell": \{ "column": 10, "row": 20 }, "cost": 100,
-          "avoid": true },
-        \{ "name": "north gantry", "cell": \{ "column": 20, "row": 24 }, "cost": 3000,
-          "avoid": true }
-      ]
-    }
-    """
-  expect_report(described, "--runs 5", 1, """
-    Simulated 5 runs per wind with seed 1.
-    Winds: 2, making up 80.00% of the year.
-    Sites to avoid: 2 of 2.
-    Chosen as a last resort: north gantry, west gantry.
-
-    Plan: 2 detectors, total cost 3,100.00
-      Site          Column  Row      Cost  Cost so far  Detected so far  Needed for
-      north gantry      20   24  3,000.00     3,000.00           30.00%  pump
-      west gantry       10   20    100.00     3,100.00           50.00%  pump, valve
-
-    Covered leaks: 1 of 2
-      Leak  Deadline  Slowest alarm  In wind
-      pump      30 s            9 s  east
-
-    Leaks that can't be caught in every wind: 1
-      Leak   Deadline  By the plan  By all sites  Uncatchable in
-      valve      30 s       20.00%        20.00%  south
-
-    """)
 }
 
 test "a leak's deadline of null exits with 2, and the message names the field" with scenarios {
