@@ -120,6 +120,11 @@ test "a leak's deadline of null exits with 2, and the message names the field" w
   expect_refusal(plant.json().replace("99", "null"), `"leaks[1].deadline_s": is null`)
 }
 
+test "a plant with neither wind nor winds exits with 2" with scenarios {
+  plant = PlantFile { leaks: [leak("pump", 20, 20)], sites: [site("east wall", 28, 20, cost: 900)] }
+  expect_refusal(plant.json(), "exactly one of wind and winds is needed")
+}
+
 test "a report that can't be written exits with 3" with scenarios {
   with_tool(() => {
     process = start_command("yard.json")

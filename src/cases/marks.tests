@@ -187,3 +187,24 @@ test "a bad mark exits with 2, and the message names the field" with scenarios {
     `"sites[1].avoid": is null`,
   )
 }
+
+test "with no leaks, the sites to avoid are counted, and not even a free one is chosen"
+    with scenarios {
+  plant = PlantFile {
+    wind: west,
+    leaks: [],
+    sites: [site("post", 5, 5, cost: 0), site("stack", 6, 5, cost: 0, avoid: true)],
+  }
+
+  expect_report(plant.json(), "", 0, """
+    Simulated 100 runs with seed 1.
+    Sites to avoid: 1 of 2.
+
+    Plan: 0 detectors, total cost 0.00
+
+    Covered leaks: 0 of 0
+
+    Leaks that no site can catch in every run: 0
+
+    """)
+}

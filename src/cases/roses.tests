@@ -169,6 +169,65 @@ test "the percentages count the runs of an uncatchable wind" with scenarios {
     """)
 }
 
+test "with no sites, a leak is uncatchable in every wind, however rare" with scenarios {
+  plant = PlantFile {
+    winds: [west.named("west", 60), light_east.named("east", 0.01)],
+    leaks: [leak("pump", 20, 20)],
+    sites: [],
+  }
+
+  expect_report(plant.json(), "--runs 3", 1, """
+    Simulated 3 runs per wind with seed 1.
+    Winds: 2, making up 60.01% of the year.
+
+    Plan: 0 detectors, total cost 0.00
+
+    Covered leaks: 0 of 1
+
+    Leaks that can't be caught in every wind: 1
+      Leak  Deadline  By the plan  By all sites  Uncatchable in
+      pump      30 s        0.00%         0.00%  west, east
+
+    """)
+}
+
+test "percents and costs may be written in quotes" with scenarios {
+  plant = PlantFile {
+    winds: [
+      west.named("west", 66.67),
+      Wind { from_degrees: 0, speed_m_per_s: 2 }.named("north", 33.33),
+    ],
+    leaks: [leak("pump", 20, 20)],
+    sites: [
+      site("east wall", 28, 20, cost: 900.5),
+      site("pump canopy", 20, 20, cost: 2000.25, avoid: true),
+    ],
+  }
+
+  quoted = plant.json()
+    .replace("66.67", `"66.67"`)
+    .replace("33.33", `"33.33"`)
+    .replace("900.5", `"900.50"`)
+    .replace("2000.25", `"2000.25"`)
+  expect_report(quoted, "--runs 3", 0, """
+    Simulated 3 runs per wind with seed 1.
+    Winds: 2, making up 100.00% of the year.
+    Sites to avoid: 1 of 2.
+    Chosen as a last resort: pump canopy.
+
+    Plan: 1 detector, total cost 2,000.25
+      Site         Column  Row      Cost  Cost so far  Detected so far  Needed for
+      pump canopy      20   20  2,000.25     2,000.25          100.00%  pump
+
+    Covered leaks: 1 of 1
+      Leak  Deadline  Slowest alarm  In wind
+      pump      30 s            1 s  west
+
+    Leaks that can't be caught in every wind: 0
+
+    """)
+}
+
 test "a bad rose exits with 2, and the message names what's wrong" with scenarios {
   (part, replacement, message) = each(
     (`"percent":20`, `"percent":22.51`, "the winds' percents total 100.01, which is over 100"),
@@ -180,4 +239,17 @@ test "a bad rose exits with 2, and the message names what's wrong" with scenario
     (`"name":"east",`, `"name":"west ",`, `two winds are named "west"`),
   )
   expect_refusal(two_winds.json().replace(part, replacement), message)
+}
+
+test "an unknown field in a rose's wind exits with 2, and the message names it" with scenarios {
+  plant = PlantFile {
+    winds: [west.named("west", 60), light_east.named("east", 40)],
+    leaks: [leak("pump", 20, 20)],
+    sites: [site("east wall", 28, 20, cost: 900)],
+  }
+
+  expect_refusal(
+    plant.json().replace(`0}],"alarm`, `0,"gusts":8}],"alarm`),
+    `"winds[1].gusts": line 1: the name at column 222 isn't allowed here`,
+  )
 }
