@@ -82,7 +82,7 @@ test "each list of names reads back as those names" (spellings: Spellings) {
     sites: names.map(name => Site { ..yard().sites[0], name, avoid: true }),
   }
 
-  all_at_one_site = run_with(List.filled_by(names.size, leak => (leak, 0, 1)))
+  all_at_one_site = run_with(List.filled_by(names.size, leak => (0, leak, 1)))
   expect listed_under("Catches", wind_report(plant, all_at_one_site)) == expected
   expect listed_under("Needed for", year_report(plant, [wind_with("w", 1, [all_at_one_site])]))
     == expected

@@ -167,7 +167,7 @@ fn equal_weights(plant: Plant) -> List<Weight> {
 pub fn catches(runs: [Run], site: Int, leak: Int) -> Bool {
   claim result == detects_in_every_run(runs, site, leak)
 
-  runs.all(run => run.alarm_second(leak, site) is not none)
+  runs.all(run => run.detects(site, leak))
 }
 
 fn candidate_at(plant: Plant, runs: [Run], site: Int) -> Candidate {

@@ -2,15 +2,15 @@ import ./plant { Site }
 import ./samples { SmallPlant, run_with, yard, yard_avoiding }
 
 test "a cheap site that misses one run is passed over" {
-  both = run_with([(0, 0, 3), (0, 1, 9)])
+  both = run_with([(0, 0, 3), (1, 0, 9)])
   expect make_plan(yard(), [both, both])
     == Plan { sites: [0], total_cost: 100, covered: [0], uncatchable: [] }
-  expect make_plan(yard(), [both, run_with([(0, 1, 9)]), both])
+  expect make_plan(yard(), [both, run_with([(1, 0, 9)]), both])
     == Plan { sites: [1], total_cost: 1250.50, covered: [0], uncatchable: [] }
 }
 
 test "a leak that takes different sites in different runs is one that no site can catch" {
-  expect make_plan(yard(), [run_with([(0, 0, 3)]), run_with([(0, 1, 3)])])
+  expect make_plan(yard(), [run_with([(0, 0, 3)]), run_with([(1, 0, 3)])])
     == Plan { sites: [], total_cost: 0, covered: [], uncatchable: [0] }
 }
 
@@ -22,7 +22,7 @@ test "a plant may have no sites, or no leaks" {
 }
 
 test "a cheap site to avoid is chosen only if no other catches the leak in every run" {
-  both = run_with([(0, 0, 3), (0, 1, 9)])
+  both = run_with([(0, 0, 3), (1, 0, 9)])
   expect make_plan(yard_avoiding(0), [both, both])
     == Plan { sites: [1], total_cost: 1250.50, covered: [0], uncatchable: [] }
   expect make_plan(yard_avoiding(0), [both, run_with([(0, 0, 3)])])
@@ -31,7 +31,7 @@ test "a cheap site to avoid is chosen only if no other catches the leak in every
 
 test "a site to avoid is chosen though two unmarked ones together would detect the leak" {
   roof = Site { ..yard().sites[0], name: "roof", cost: 5000, avoid: true }
-  runs = [run_with([(0, 0, 3), (0, 2, 3)]), run_with([(0, 1, 3), (0, 2, 3)])]
+  runs = [run_with([(0, 0, 3), (2, 0, 3)]), run_with([(1, 0, 3), (2, 0, 3)])]
   expect make_plan(Plant { ..yard(), sites: yard().sites + [roof] }, runs)
     == Plan { sites: [2], total_cost: 5000, covered: [0], uncatchable: [] }
 }
@@ -66,7 +66,7 @@ test "plans from simulated runs keep the spec's rules" (small: SmallPlant, seed:
   all_sites = List.filled_by(small.sites.size, site => site)
   catchers = List.filled_by(small.leaks.size, leak => all_sites.filter(site => {
     deadline = small.leaks[leak].deadline else 8
-    runs.all(run => run.alarm_second(leak, site) is some(second) and second < deadline)
+    runs.all(run => run.alarm_second(site, leak) is some(second) and second < deadline)
   }))
 
   for leak, sites in catchers {

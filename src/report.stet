@@ -94,12 +94,12 @@ fn uncatchable_section(plant: Plant, runs: [Run], plan: Plan) -> Text {
 }
 
 fn slowest_alarm(runs: [Run], site: Int, leak: Int) -> Int {
-  runs.filter_map(run => run.alarm_second(leak, site)).max() else panic("the site catches the leak")
+  runs.filter_map(run => run.alarm_second(site, leak)).max() else panic("the site catches the leak")
 }
 
 // Counts the runs in which at least one of these sites detects the leak in time.
 fn runs_detected(runs: [Run], sites: [Int], leak: Int) -> Int {
-  runs.count(run => run.is_detected(leak, sites))
+  runs.count(run => run.any_detects(sites, leak))
 }
 
 fn share(runs: [Run], sites: [Int], leak: Int) -> Text {

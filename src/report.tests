@@ -14,8 +14,8 @@ test "a covered leak shows the chosen site whose slowest alarm is soonest" {
   var site = yard_with_leaks(["valve", "pump", "tank"])
   site.leaks[2].deadline_s = 120
   runs = [
-    run_with([(0, 0, 3), (1, 0, 2), (1, 1, 8), (2, 1, 100)]),
-    run_with([(0, 0, 4), (1, 0, 20), (1, 1, 9), (2, 1, 60), (2, 0, 1)]),
+    run_with([(0, 0, 3), (0, 1, 2), (1, 1, 8), (1, 2, 100)]),
+    run_with([(0, 0, 4), (0, 1, 20), (1, 1, 9), (1, 2, 60), (0, 2, 1)]),
   ]
   expect report_for(site, runs) == """
     Simulated 2 runs with seed 7.
@@ -38,7 +38,7 @@ test "a covered leak shows the chosen site whose slowest alarm is soonest" {
 
 test "a leak that can't be caught shows how many runs it was detected in" {
   runs = [
-    run_with([(0, 0, 3), (1, 0, 5)]),
+    run_with([(0, 0, 3), (0, 1, 5)]),
     run_with([(0, 0, 3), (1, 1, 5)]),
     run_with([(0, 0, 3), (1, 1, 5)]),
   ]
@@ -106,7 +106,7 @@ fn Record.runs(self) -> List<Run> {
     var alarms = List<(Int, Int, Int)>()
     for leak, by_site in @seconds {
       for site, by_run in by_site {
-        if by_run[run] > 0 { alarms.push((leak, site, by_run[run])) }
+        if by_run[run] > 0 { alarms.push((site, leak, by_run[run])) }
       }
     }
 

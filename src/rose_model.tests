@@ -68,7 +68,7 @@ pub fn Model.year(self) -> Year {
     percent: Percent.units(@hundredths[wind]),
     runs: @runs().map(run => {
       alarms = @seconds.entry_list().filter(entry => entry.key.0 == wind and entry.key.1 == run)
-      run_with(alarms.map(entry => (entry.key.2, entry.key.3, entry.value)))
+      run_with(alarms.map(entry => (entry.key.3, entry.key.2, entry.value)))
     }),
   })
 

@@ -174,7 +174,7 @@ fn uncatchable_winds(plant: Plant, year: Year, leak: Int) -> List<Int> {
 
   all_sites = List.filled_by(plant.sites.size, site => site)
   all_winds = List.filled_by(year.winds.size, wind => wind)
-  all_winds.filter(wind => year.winds[wind].runs.any(run => not run.is_detected(leak, all_sites)))
+  all_winds.filter(wind => year.winds[wind].runs.any(run => not run.any_detects(all_sites, leak)))
 }
 
 spec fn is_unlisted(year: Year, uncatchable_in: [List<Int>], trial: Trial) -> Bool {
@@ -231,7 +231,7 @@ fn candidate_at(plant: Plant, year: Year, trials: [Trial], site: Int) -> Candida
   var targets = Set<Int>()
   for at, trial in trials {
     run = year.winds[trial.wind].runs[trial.run]
-    if run.alarm_second(trial.leak, site) is not none { targets.add(at) }
+    if run.detects(site, trial.leak) { targets.add(at) }
   }
 
   Candidate { cost: plant.sites[site].cost, targets, avoid: plant.sites[site].avoid }

@@ -3,8 +3,8 @@ import ./samples { run_with, wind_with, yard, yard_avoiding }
 
 // In the yard, site 0 costs 100 and site 1 costs 1,250.50.
 const by_cheap = run_with([(0, 0, 3)])
-const by_dear = run_with([(0, 1, 3)])
-const by_both = run_with([(0, 0, 3), (0, 1, 3)])
+const by_dear = run_with([(1, 0, 3)])
+const by_both = run_with([(0, 0, 3), (1, 0, 3)])
 const by_none = run_with([])
 
 test "two sites share a leak that neither detects in every run" {

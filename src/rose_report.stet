@@ -105,7 +105,7 @@ fn sites_needed(year: Year, plan: RosePlan, leak: Int) -> Set<Int> {
   for index, wind in year.winds {
     if plan.uncatchable_in[leak].has(index) { continue }
     for run in wind.runs {
-      detectors = plan.sites.filter(site => run.alarm_second(leak, site) is not none)
+      detectors = plan.sites.filter(site => run.detects(site, leak))
       if detectors is [only] { needed.add(only) }
     }
   }
@@ -116,7 +116,7 @@ fn sites_needed(year: Year, plan: RosePlan, leak: Int) -> Set<Int> {
 // The latest, over these runs, of the first alarm at any of the sites.
 fn slowest_alarm(runs: [Run], sites: [Int], leak: Int) -> Int {
   firsts = runs.map(run => {
-    sites.filter_map(site => run.alarm_second(leak, site)).min()
+    sites.filter_map(site => run.alarm_second(site, leak)).min()
       else panic("a covered leak is detected in every run")
   })
 

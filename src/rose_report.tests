@@ -9,8 +9,8 @@ fn report_for(plant: Plant, year: Year) -> Text {
 test "alarms in an uncatchable wind count in the percentages, but make no site needed" {
   names: List<Name> = ["valve", "pump"]
   plant = Plant { ..yard(), leaks: names.map(name => Leak { ..yard().leaks[0], name }) }
-  calm = [run_with([(0, 0, 9), (1, 1, 2)]), run_with([(0, 0, 20), (0, 1, 4), (1, 1, 2)])]
-  gale = [run_with([(0, 0, 9), (1, 0, 1)]), run_with([(0, 0, 3)])]
+  calm = [run_with([(0, 0, 9), (1, 1, 2)]), run_with([(0, 0, 20), (1, 0, 4), (1, 1, 2)])]
+  gale = [run_with([(0, 0, 9), (0, 1, 1)]), run_with([(0, 0, 3)])]
   year = Year { run_count: 2, winds: [wind_with("calm", 60, calm), wind_with("gale", 10.01, gale)] }
 
   expect report_for(plant, year) == """

@@ -88,9 +88,9 @@ pub fn SmallPlant.build(self) -> Plant {
   }
 }
 
-// A run in which just these sites alarm, each given as (leak, site, second).
+// A run in which just these sites alarm, each given as (site, leak, second).
 pub fn run_with(alarms: [(Int, Int, Int)]) -> Run {
-  Run { alarms: Map.of(alarms, ((leak, site, second)) => (Pair { leak, site }, second)) }
+  Run { alarms: Map.of(alarms, ((site, leak, second)) => (Pair { leak, site }, second)) }
 }
 
 pub fn wind_with(name: Name, percent: WindPercent, runs: [Run]) -> WindRuns {

@@ -14,15 +14,22 @@ pub data Pair { leak: Int, site: Int }
 // and the entry is the second of the first alarm.
 pub data Run { alarms: Map<Pair, Int> }
 
-pub fn Run.alarm_second(self, leak: Int, site: Int) -> Int? { @alarms.get(Pair { leak, site }) }
+// Here and in every other module, a function takes the site or sites first, and then the leak.
+pub fn Run.alarm_second(self, site: Int, leak: Int) -> Int? { @alarms.get(Pair { leak, site }) }
 
 pub spec fn detects(run: Run, site: Int, leak: Int) -> Bool { run.alarms.has(Pair { leak, site }) }
 
-// Returns true if at least one of these sites detects the leak in time.
-pub fn Run.is_detected(self, leak: Int, sites: [Int]) -> Bool {
+// Returns true if the site alarms before the leak's deadline.
+pub fn Run.detects(self, site: Int, leak: Int) -> Bool {
+  claim result == detects(self, site, leak)
+
+  @alarm_second(site, leak) is not none
+}
+
+pub fn Run.any_detects(self, sites: [Int], leak: Int) -> Bool {
   claim result == any site in sites { detects(self, site, leak) }
 
-  sites.any(site => @alarm_second(leak, site) is not none)
+  sites.any(site => @detects(site, leak))
 }
 
 // A pair whose site hasn't alarmed yet, and still has time to.

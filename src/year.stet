@@ -48,7 +48,7 @@ pub fn Year.percent_detected(self, sites: [Int], leak: Int) -> Percent {
   claim is_rounded_down(result, weight_detected(self, sites, leak), @run_count)
 
   weight = @winds.sum(wind => {
-    wind.percent.units * wind.runs.count(run => run.is_detected(leak, sites))
+    wind.percent.units * wind.runs.count(run => run.any_detects(sites, leak))
   })
 
   Percent.units(weight / @run_count)
@@ -85,8 +85,7 @@ fn Year.weights_so_far(self, sites: [Int], leak: Int) -> List<Int> {
       }
 
     spec before = weights
-    firsts =
-      wind.runs.map(run => sites.find_where(site => run.alarm_second(leak, site) is not none))
+    firsts = wind.runs.map(run => sites.find_where(site => run.detects(site, leak)))
     for at in 0..sites.size {
       invariant weights.size == sites.size,
         every row, weight in weights {

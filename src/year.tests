@@ -33,7 +33,7 @@ test "a percentage is rounded once, and not for each wind or each leak" {
   expect year.percent_detected([0], 0) == 10
 
   // The leaks have 66.66…% and 33.33…%.
-  both = run_with([(0, 0, 3), (1, 0, 3)])
+  both = run_with([(0, 0, 3), (0, 1, 3)])
   expect Year { run_count: 3, winds: [wind_with("a", 100, [both, hit, miss])] }.means_so_far([0], 2)
     == [50]
 }
