@@ -6,6 +6,7 @@ import io
 import system
 import ./plan
 import ./plant
+import ./positions { positions }
 import ./report
 import ./rose_plan
 import ./rose_report
@@ -52,7 +53,7 @@ fn plan_for_rose(described: plant.Plant, rose: plant.Rose, options: Options) -> 
   chosen = rose_plan.make_rose_plan(described, simulated)
   Outcome {
     report: rose_report.render(described, simulated, options.seed, chosen),
-    covers_all: chosen.uncatchable_in.all(winds => winds.is_empty()),
+    covers_all: positions(described.leaks).all(leak => chosen.covers(leak)),
   }
 }
 

@@ -1,6 +1,7 @@
 // Decides, from the simulated runs, which sites to buy and which leaks they cover.
 import ./cover { Candidate, Weight }
 import ./plant { Money, Plant }
+import ./positions { positions }
 import ./simulation { Run, detects }
 
 // Sites and leaks are known by their positions in the plant's lists.
@@ -31,6 +32,14 @@ spec fn are_candidates(plant: Plant, runs: [Run], candidates: [Candidate]) -> Bo
         candidate.targets.has(leak)
           == (0 <= leak < plant.leaks.size and detects_in_every_run(runs, site, leak))
       }
+  }
+}
+
+// The site catches a leak that no other of these sites does.
+spec fn is_needed(plant: Plant, runs: [Run], sites: [Int], site: Int) -> Bool {
+  any leak in 0..plant.leaks.size {
+    detects_in_every_run(runs, site, leak)
+      and every other in sites { other == site or not detects_in_every_run(runs, other, leak) }
   }
 }
 
@@ -76,20 +85,11 @@ pub fn make_plan(plant: Plant, runs: [Run]) -> Plan uses nothing {
   claim result.covered.size + result.uncatchable.size == plant.leaks.size
 
   // Removing any chosen site would leave a leak uncovered.
-  claim every site in result.sites {
-    any leak in 0..plant.leaks.size {
-      detects_in_every_run(runs, site, leak) and every other in result.sites {
-        other == site or not detects_in_every_run(runs, other, leak)
-      }
-    }
-  }
+  claim every site in result.sites { is_needed(plant, runs, result.sites, site) }
 
   // The total is the cost of the chosen sites, and none is paid for twice.
   claim every site in result.sites { 0 <= site < plant.sites.size }
-  claim every i, a in result.sites {
-    every j, b in result.sites { i == j or a != b }
-  }
-
+  claim result.sites.all_distinct(site => site)
   claim result.total_cost == result.sites.sum(site => plant.sites[site].cost)
 
   // No site to avoid is there to save money. Without it, a leak that no unmarked site catches would
@@ -113,12 +113,8 @@ pub fn make_plan(plant: Plant, runs: [Run]) -> Plan uses nothing {
     }
   }
 
-  prove every site in sites {
-    any leak in candidates[site].targets {
-      0 <= leak < plant.leaks.size
-        and detects_in_every_run(runs, site, leak)
-        and every other in sites { other == site or not detects_in_every_run(runs, other, leak) }
-    }
+  prove every site in sites { is_needed(plant, runs, sites, site) } by {
+    needed_for_a_leak(plant, runs, candidates, sites, site)
   }
 
   prove every site in sites {
@@ -127,7 +123,7 @@ pub fn make_plan(plant: Plant, runs: [Run]) -> Plan uses nothing {
     last_resort_for_a_leak(plant, runs, candidates, sites, site)
   }
 
-  leaks = List.filled_by(plant.leaks.size, leak => leak)
+  leaks = positions(plant.leaks)
 
   // The two lists are made by opposite tests, so their sizes add up.
   prove every leak in leaks {
@@ -141,6 +137,17 @@ pub fn make_plan(plant: Plant, runs: [Run]) -> Plan uses nothing {
     covered: leaks.filter(leak => sites.any(site => candidates[site].targets.has(leak))),
     uncatchable: leaks.filter(leak => not candidates.any(candidate => candidate.targets.has(leak))),
   }
+}
+
+proof fn needed_for_a_leak(
+  plant: Plant,
+  runs: [Run],
+  candidates: [Candidate],
+  sites: [Int],
+  site: Int,
+) {
+  require are_candidates(plant, runs, candidates), cover.is_selection(candidates, sites)
+  claim if cover.is_needed(candidates, sites, site) { is_needed(plant, runs, sites, site) }
 }
 
 proof fn last_resort_for_a_leak(

@@ -63,7 +63,7 @@ test "plans from simulated runs keep the spec's rules" (small: SmallPlant, seed:
   expect plan == make_plan(plant, simulation.simulate_runs(plant, small.wind(), 3, seed))
 
   // For each leak, the sites that alarm before its deadline in all three runs.
-  all_sites = List.filled_by(small.sites.size, site => site)
+  all_sites = positions(small.sites)
   catchers = List.filled_by(small.leaks.size, leak => all_sites.filter(site => {
     deadline = small.leaks[leak].deadline else 8
     runs.all(run => run.alarm_second(site, leak) is some(second) and second < deadline)

@@ -2,6 +2,7 @@
 import unicode { Align }
 import ./plan { Plan, catches }
 import ./plant { Money, Name, Plant }
+import ./positions { positions }
 import ./simulation { Run }
 
 // `plan` has to be the one that was made from `plant` and `runs`.
@@ -65,7 +66,7 @@ fn covered_section(plant: Plant, runs: [Run], plan: Plan) -> Text {
 
 // Says how near each leak came to being caught, which tells the engineer what to change.
 fn uncatchable_section(plant: Plant, runs: [Run], plan: Plan) -> Text {
-  all_sites = List.filled_by(plant.sites.size, site => site)
+  all_sites = positions(plant.sites)
   section(
     "Leaks that no site can catch in every run: {plan.uncatchable.size}",
     [

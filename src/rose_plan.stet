@@ -2,6 +2,7 @@
 import parallel
 import ./cover { Candidate, Weight }
 import ./plant { Money, Plant }
+import ./positions { positions }
 import ./simulation { detects }
 import ./year { Year }
 
@@ -172,9 +173,9 @@ fn uncatchable_winds(plant: Plant, year: Year, leak: Int) -> List<Int> {
     result.has(wind) == is_uncatchable_in(plant, year, wind, leak)
   }
 
-  all_sites = List.filled_by(plant.sites.size, site => site)
-  all_winds = List.filled_by(year.winds.size, wind => wind)
-  all_winds.filter(wind => year.winds[wind].runs.any(run => not run.any_detects(all_sites, leak)))
+  all_sites = positions(plant.sites)
+  positions(year.winds)
+    .filter(wind => year.winds[wind].runs.any(run => not run.any_detects(all_sites, leak)))
 }
 
 spec fn is_unlisted(year: Year, uncatchable_in: [List<Int>], trial: Trial) -> Bool {

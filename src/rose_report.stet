@@ -1,6 +1,7 @@
 // The plan for a wind rose as the engineer reads it.
 import parallel
 import ./plant { Money, Percent, Plant }
+import ./positions { positions }
 import ./report { avoided_lines, money, name_list, section }
 import ./rose_plan { RosePlan }
 import ./simulation { Run }
@@ -9,7 +10,7 @@ import ./year { Year }
 // `plan` has to be the one that was made from `plant` and `year`.
 pub fn render(plant: Plant, year: Year, seed: u64, plan: RosePlan) -> Text {
   listed = Percent.units(year.winds.sum(wind => wind.percent.units))
-  leaks = List.filled_by(plant.leaks.size, leak => leak)
+  leaks = positions(plant.leaks)
   [
     "Simulated {year.run_count.with_noun("run", "runs")} per wind with seed {seed}.\n"
       + "Winds: {year.winds.size}, making up {listed}% of the year.\n"
@@ -75,7 +76,7 @@ fn covered_section(plant: Plant, year: Year, plan: RosePlan, covered: [Int]) -> 
 }
 
 fn uncatchable_section(plant: Plant, year: Year, plan: RosePlan, uncovered: [Int]) -> Text {
-  all_sites = List.filled_by(plant.sites.size, site => site)
+  all_sites = positions(plant.sites)
   section(
     "Leaks that can't be caught in every wind: {uncovered.size}",
     [
