@@ -5,7 +5,7 @@ import cli
 import io
 import system
 import ./plan
-import ./plant
+import ./plant { Description, Invalid, Plant, Rose, Wind, parse }
 import ./positions { positions }
 import ./report
 import ./rose_plan
@@ -27,9 +27,9 @@ const some_uncatchable: u8 = 1
 const bad_input: u8 = 2
 const output_lost: u8 = 3
 
-fn read_plant(file: cli.File?) -> plant.Plant {
+fn read_plant(file: cli.File?) -> Description {
   input = io.reader_or_stdin(file?.path())
-  plant.parse(input.read_all())
+  parse(input.read_all())
 }
 
 // Prints the message on standard error, with any control characters escaped, and returns the code.
@@ -39,21 +39,21 @@ fn report_error(exit_code: u8, message: Str) -> u8 {
 
 data Outcome { report: Text, covers_all: Bool }
 
-fn plan_for_wind(described: plant.Plant, wind: plant.Wind, options: Options) -> Outcome {
-  runs = simulation.simulate_runs(described, wind, options.runs, options.seed)
-  chosen = plan.make_plan(described, runs)
+fn plan_for_wind(plant: Plant, wind: Wind, options: Options) -> Outcome {
+  runs = simulation.simulate_runs(plant, wind, options.runs, options.seed)
+  chosen = plan.make_plan(plant, runs)
   Outcome {
-    report: report.render(described, runs, options.seed, chosen),
+    report: report.render(plant, runs, options.seed, chosen),
     covers_all: chosen.uncatchable.is_empty(),
   }
 }
 
-fn plan_for_rose(described: plant.Plant, rose: plant.Rose, options: Options) -> Outcome {
-  simulated = year.simulate_year(described, rose, options.runs, options.seed)
-  chosen = rose_plan.make_rose_plan(described, simulated)
+fn plan_for_rose(plant: Plant, rose: Rose, options: Options) -> Outcome {
+  simulated = year.simulate_year(plant, rose, options.runs, options.seed)
+  chosen = rose_plan.make_rose_plan(plant, simulated)
   Outcome {
-    report: rose_report.render(described, simulated, options.seed, chosen),
-    covers_all: positions(described.leaks).all(leak => chosen.covers(leak)),
+    report: rose_report.render(plant, simulated, options.seed, chosen),
+    covers_all: positions(plant.leaks).all(leak => chosen.covers(leak)),
   }
 }
 
@@ -62,14 +62,13 @@ fn main() -> u8 {
   described = read_plant(options.file) catch e {
     return match e {
       io.Error(problem) => report_error(bad_input, "{problem}")
-      plant.Invalid(problem) => report_error(bad_input, problem.message)
+      Invalid(problem) => report_error(bad_input, problem.message)
     }
   }
 
-  outcome = if described.winds is some(rose) {
-    plan_for_rose(described, rose, options)
-  } else {
-    plan_for_wind(described, described.wind else panic("a plant has a wind or winds"), options)
+  outcome = match described.climate {
+    :one_wind(wind) => plan_for_wind(described.plant, wind, options)
+    :rose(rose) => plan_for_rose(described.plant, rose, options)
   }
 
   io.write_stdout(outcome.report) catch e {

@@ -1,9 +1,8 @@
 // Tests of the command: its input, its options and its exit codes. They run the real main on a
 // simulated machine, as do those in cases/, which have whole plants and their reports by subject.
-import json
 import server/scenarios { CommandResult, run_command, start_command }
 import ./cases/plant_file { PlantFile, leak, site, west }
-import ./samples { rose_json, yard, yard_json }
+import ./samples { rose_json, yard, yard_json, yard_wind }
 
 pub const yard_report = """
   Simulated 100 runs with seed 1.
@@ -57,7 +56,7 @@ test "the same seed prints the same plan, and another seed has other winds" with
 
 test "a plant with no leaks needs no detectors, and the exit code is 0" with scenarios {
   with_tool(() => {
-    result = run_command("--runs 3", input: json.encode(plant.Plant { ..yard(), leaks: [] }))
+    result = run_command("--runs 3", input: plant.to_json(Plant { ..yard(), leaks: [] }, yard_wind))
     expect result.exit_code == 0 and result.stdout.contains("Plan: 0 detectors, total cost 0.00\n")
   })
 }

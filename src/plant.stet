@@ -48,7 +48,22 @@ pub data Leak { name: Name, cell: Cell, rate_g_per_s: Positive, deadline_s: Dead
 // A site to avoid is only chosen for a leak that the other sites can't catch.
 pub data Site { name: Name, cell: Cell, cost: Cost, avoid: Bool = false }
 
+// All that's the same in every wind.
 pub data Plant {
+  grid: Grid,
+  alarm_mg_per_m3: Positive,
+  deadline_s: Deadline,
+  leaks: List<Leak>,
+  sites: List<Site>,
+}
+
+// The weather to plan for: one average wind, or the winds of a year.
+pub type Climate = one_wind(Wind) | rose(Rose)
+
+pub data Description { plant: Plant, climate: Climate }
+
+// A description as it's written, with a field for each kind of climate.
+data DescriptionJson {
   grid: Grid,
   wind: Wind?,
   winds: Rose?,
@@ -56,10 +71,10 @@ pub data Plant {
   deadline_s: Deadline,
   leaks: List<Leak>,
   sites: List<Site>,
-} where (wind is none) != (winds is none), "exactly one of wind and winds is needed"
+}
 
 // A null doesn't count as left out. Each record that has an optional field has to say so itself.
-Plant is Json { null_is_none = false }
+DescriptionJson is Json { null_is_none = false }
 Leak is Json { null_is_none = false }
 
 Stability is Json {
@@ -91,13 +106,14 @@ spec fn is_on_grid(cell: Cell, grid: Grid) -> Bool {
 }
 
 // The rules that no one field's type can state.
-spec fn is_consistent(plant: Plant) -> Bool {
+spec fn is_consistent(described: Description) -> Bool {
+  Description { plant, climate } = described
   plant.leaks.all_distinct(leak => as_seen(leak.name))
     and plant.sites.all_distinct(site => as_seen(site.name))
     and (every leak in plant.leaks { is_on_grid(leak.cell, plant.grid) })
     and (every site in plant.sites { is_on_grid(site.cell, plant.grid) })
     and plant.sites.sum(site => site.cost.units) <= Int.max_value()
-    and if plant.winds is some(rose) { is_consistent_rose(rose) }
+    and if climate is :rose(rose) { is_consistent_rose(rose) }
 }
 
 spec fn is_consistent_rose(rose: [RoseWind]) -> Bool {
@@ -105,25 +121,49 @@ spec fn is_consistent_rose(rose: [RoseWind]) -> Bool {
 }
 
 // Reads a plant from JSON. A misspelled field is refused, so that it can't fall back to a default.
-pub fn parse(source: [u8]) -> Plant {
+pub fn parse(source: [u8]) -> Description {
   claim if succeeds { is_consistent(result) }
 
-  plant = json.decode_strict<Plant>(source, accepts_non_finite: false) catch e {
-    // A rose's message has to name the field, and only the public one names an unknown field.
-    fail Invalid { message: if e.path.starts_with("winds[") { e.public_message() } else { "{e}" } }
+  written = json.decode_strict<DescriptionJson>(source, accepts_non_finite: false) catch e {
+    fail Invalid { message: message_for(e) }
   }
 
-  check_plant(plant)
-  plant
+  DescriptionJson { grid, wind, winds, alarm_mg_per_m3, deadline_s, leaks, sites } = take written
+  described = Description {
+    plant: Plant { grid, alarm_mg_per_m3, deadline_s, leaks, sites },
+    climate: climate_of(wind, winds),
+  }
+
+  check_description(described)
+  described
 }
 
-fn check_plant(plant: Plant) {
-  claim succeeds == is_consistent(plant)
+// The two kinds of message differ for an unknown field. The usual one gives its line and column,
+// and the public one names it too. A rose's messages were required to name the field. The others
+// are older than that rule, and stay as their users know them.
+fn message_for(error: json.Error) -> Text {
+  is_in_rose = error.path.starts_with("winds[")
+  if is_in_rose { error.public_message() } else { "{error}" }
+}
 
+fn climate_of(wind: Wind?, winds: Rose?) -> Climate {
+  claim succeeds == ((wind is none) != (winds is none))
+
+  match (wind, winds) {
+    (some(only), none) => :one_wind(only)
+    (none, some(rose)) => :rose(rose)
+    else => fail Invalid { message: "exactly one of wind and winds is needed" }
+  }
+}
+
+fn check_description(described: Description) {
+  claim succeeds == is_consistent(described)
+
+  Description { plant, climate } = described
   check_places("leak", plant.leaks.map(leak => (as_seen(leak.name), leak.cell)), plant.grid)
   check_places("site", plant.sites.map(site => (as_seen(site.name), site.cell)), plant.grid)
   check_costs(plant.sites)
-  if plant.winds is some(rose) { check_rose(rose) }
+  if climate is :rose(rose) { check_rose(rose) }
 }
 
 // The report tells things apart by their names, so no two of a kind may share one.

@@ -1,4 +1,17 @@
-import ./samples { rose_json, yard_json }
+import ./samples { rose_json, yard_json, yard_wind }
+
+pub fn to_json(plant: Plant, wind: Wind) -> Text {
+  Plant { grid, alarm_mg_per_m3, deadline_s, leaks, sites } = plant
+  json.encode(DescriptionJson {
+    grid,
+    wind,
+    winds: none,
+    alarm_mg_per_m3,
+    deadline_s,
+    leaks,
+    sites,
+  })
+}
 
 fn refusal_of(source: Str) -> Text {
   _ = parse(source) catch e { return e.message }
@@ -12,29 +25,30 @@ fn refusal(part: Str, replacement: Str, sample: Str = yard_json) -> Text {
 }
 
 test "a plant is read, with defaults for what it leaves out" {
-  yard = parse(yard_json.replace(`, "wander_degrees": 0, "stability": "D"`, ""))
+  Description { plant: yard, climate } =
+    parse(yard_json.replace(`, "wander_degrees": 0, "stability": "D"`, ""))
   expect yard.grid == Grid { columns: 20, rows: 10, cell_m: 2.0 }
-  expect yard.wind == Wind {
+  expect climate == :one_wind(Wind {
     from_degrees: 270.0,
     speed_m_per_s: 2.0,
     wander_degrees: 20.0,
     wander_period_s: 60.0,
     stability: :d,
-  }
+  })
 
   expect yard.leaks[0].rate_g_per_s == 10.0
   expect yard.sites[1] == Site { name: "east", cell: Cell { column: 15, row: 4 }, cost: 1250.50 }
 }
 
 test "a leak's own deadline replaces the plant's" {
-  yard = parse(yard_json)
+  yard = parse(yard_json).plant
   expect yard.deadline_of(yard.leaks[0]) == 30
   expect yard.deadline_of(Leak { ..yard.leaks[0], deadline_s: 45 }) == 45
 }
 
 test "a site may be marked to avoid, and false is the same as no mark" {
   marked = parse(yard_json.replace(`"cost": 100`, `"cost": 100, "avoid": true`))
-  expect marked.sites.map(site => site.avoid) == [true, false]
+  expect marked.plant.sites.map(site => site.avoid) == [true, false]
   expect parse(yard_json.replace(`"cost": 100`, `"cost": 100, "avoid": false`)) == parse(yard_json)
 }
 
@@ -75,7 +89,7 @@ fn with_each_null(tree: json.Tree, path: Str) -> List<(Text, json.Tree)> {
 }
 
 // The plant is generated from its type, so a field that's added later is tried too.
-test "a null anywhere in a plant is refused, and its field is named" (plant: Plant) {
+test "a null anywhere in a plant is refused, and its field is named" (plant: DescriptionJson) {
   for (path, tree) in with_each_null(json.decode<json.Tree>(json.encode(plant)), "") {
     expect refusal_of(tree.json()).cut_text(": ").0 == "\"{path}\""
   }
@@ -137,19 +151,20 @@ test "a grid may be one cell, which leaks and sites share, and either list may b
   ]
   sites: List<Site> = [Site { name: "a", cell, cost: 1 }, Site { name: "b", cell, cost: 1 }]
   plant = Plant {
-    ..parse(yard_json),
+    ..parse(yard_json).plant,
     grid: Grid { columns: 1, rows: 1, cell_m: 1.0 },
     leaks: copy leaks[..each(0, 2)],
     sites: copy sites[..each(0, 2)],
   }
 
-  expect parse(json.encode(plant)) == plant
+  expect parse(to_json(plant, yard_wind)) == Description { plant, climate: :one_wind(yard_wind) }
 }
 
 test "each stability class is read from its own letter" {
   stability = each(Stability.all)
   letter = stability.name.upper_ascii()
-  expect parse(yard_json.replace(`"D"`, "\"{letter}\"")).wind?.stability == stability
+  expect parse(yard_json.replace(`"D"`, "\"{letter}\"")).climate
+    == :one_wind(Wind { ..yard_wind, stability })
 }
 
 test "a misspelled or missing field is refused" {
@@ -273,7 +288,7 @@ fn rose_refusal(part: Str, replacement: Str) -> Text { refusal(part, replacement
 
 test "a rose is read, and its winds have the fields and defaults of one wind" {
   more = `"wander_degrees": 5, "wander_period_s": 9, "stability": "F"`
-  plant = parse(rose_json.replace(`"wander_degrees": 0`, more))
+  described = parse(rose_json.replace(`"wander_degrees": 0`, more))
   sea = Wind {
     from_degrees: 270.0,
     speed_m_per_s: 2.0,
@@ -287,7 +302,7 @@ test "a rose is read, and its winds have the fields and defaults of one wind" {
     RoseWind { name: "sea", percent: 70, wind: Flat(sea) },
     RoseWind { name: "land", percent: 29.5, wind: Flat(land) },
   ]
-  expect plant.wind is none and plant.winds == rose
+  expect described.climate == :rose(rose)
 }
 
 test "a plant gives exactly one of wind and winds, and neither may be null or empty" {

@@ -32,7 +32,7 @@ pub const rose_json = yard_json.replace(
 pub const yard_wind = Wind { from_degrees: 270.0, speed_m_per_s: 2.0, wander_degrees: 0.0 }
 
 pub fn yard() -> Plant {
-  plant.parse(yard_json) catch e { panic("{e.message}") }
+  plant.parse(yard_json).plant catch e { panic("{e.message}") }
 }
 
 pub fn yard_avoiding(site: Int) -> Plant {
@@ -79,8 +79,6 @@ pub fn SmallPlant.build(self) -> Plant {
 
   Plant {
     grid: Grid { columns: 6, rows: 6, cell_m: 1.5 },
-    wind: @wind(),
-    winds: none,
     alarm_mg_per_m3: 40.0,
     deadline_s: 8,
     leaks,
