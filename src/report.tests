@@ -1,5 +1,5 @@
 import random
-import ./plant { Cell, Leak, Site }
+import ./plant { Cell, Leak, Money, Site }
 import ./samples { run_with, yard, yard_avoiding }
 
 fn report_for(plant: Plant, runs: [Run]) -> Text {
