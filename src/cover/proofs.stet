@@ -1,0 +1,131 @@
+// The lemmas that the proofs of picking and dropping use, and the terms that only they need.
+part of cover
+
+// Picking.
+
+// Leaving out the sites to avoid, the chosen sites cover every target that any candidate does.
+spec fn is_complete_unmarked(candidates: [Candidate], chosen: [Int]) -> Bool {
+  every candidate in candidates {
+    candidate.avoid or every target in candidate.targets {
+      any site in chosen {
+        covers(candidates, site, target) and not candidates[site].avoid
+      }
+    }
+  }
+}
+
+spec fn new_weight(candidate: Candidate, weights: [Weight], covered: Set<Int>) -> Int {
+  claim result >= 0
+
+  candidate.targets.keys()
+    .sum(target => if covered.has(target) { 0 } else { weight_of(weights, target) })
+}
+
+// No site would gain more than its ceiling.
+spec fn are_ceilings(
+  candidates: [Candidate],
+  weights: [Weight],
+  covered: Set<Int>,
+  ceilings: [Int],
+) -> Bool {
+  ceilings.size == candidates.size and every site, candidate in candidates {
+    new_weight(candidate, weights, covered) <= ceilings[site]
+  }
+}
+
+proof fn most_gain_is_enough(
+  candidates: [Candidate],
+  weights: [Weight],
+  covered: Set<Int>,
+  best: Candidate,
+) {
+  require are_weighed(candidates, weights), candidates.has(best)
+  require every other in candidates {
+    new_weight(other, weights, covered) <= new_weight(best, weights, covered)
+      and (other.avoid or every target in other.targets { covered.has(target) })
+  }
+
+  claim if is_one_enough(candidates) {
+    every candidate in candidates {
+      every target in candidate.targets { covered.has(target) or best.targets.has(target) }
+    }
+  }
+
+  // A site that would add all that the best one does, and a target besides, would gain more.
+  prove every one in candidates {
+    every extra in one.targets {
+      if every target in best.targets { covered.has(target) or one.targets.has(target) } {
+        covered.has(extra) or best.targets.has(extra)
+      }
+    }
+  } by {
+    sum_of_part(
+      best.targets.keys() + [extra],
+      one.targets.keys(),
+      target => if covered.has(target) { 0 } else { weight_of(weights, target) },
+    )
+  }
+}
+
+proof fn sum_of_part(part: [Int], whole: [Int], value: fn(Int) -> Int) {
+  require every item in whole { value(item) >= 0 }
+  claim if part.all_distinct(item => item)
+      and every item in part { value(item) == 0 or whole.has(item) } {
+    part.sum(value) <= whole.sum(value)
+  }
+
+  last = part.last() else return
+  if whole.find(last) is some(at) {
+    sum_of_part(part[..part.size - 1], whole.without(at), value)
+  } else {
+    sum_of_part(part[..part.size - 1], whole, value)
+  }
+}
+
+// Dropping.
+
+spec fn site_count(candidates: [Candidate], chosen: [Int], target: Int) -> Int {
+  chosen.count(site => covers(candidates, site, target))
+}
+
+// Each target's count is the number of chosen sites that cover it.
+spec fn are_counts(candidates: [Candidate], chosen: [Int], counts: [Int]) -> Bool {
+  (every candidate in candidates {
+    every target in candidate.targets { 0 <= target < counts.size }
+  }) and every target, count in counts { count == site_count(candidates, chosen, target) }
+}
+
+proof fn count_without(candidates: [Candidate], chosen: [Int], site: Int, target: Int) {
+  require is_selection(candidates, chosen), chosen.has(site)
+  claim site_count(candidates, chosen.filter(other => other != site), target)
+    == site_count(candidates, chosen, target) - if covers(candidates, site, target) { 1 } else { 0 }
+}
+
+proof fn complete_without(candidates: [Candidate], chosen: [Int], dropped: Int) {
+  require is_complete(candidates, chosen), not is_needed(candidates, chosen, dropped)
+  claim is_complete(candidates, chosen.filter(site => site != dropped))
+}
+
+proof fn needed_is_last_resort(candidates: [Candidate], chosen: [Int]) {
+  require is_selection(candidates, chosen)
+  require is_complete_unmarked(candidates, chosen) or are_last_resorts(candidates, chosen)
+  require every site in chosen {
+    if candidates[site].avoid { is_needed(candidates, chosen, site) }
+  }
+
+  claim are_last_resorts(candidates, chosen)
+}
+
+proof fn last_resorts_without(candidates: [Candidate], chosen: [Int], dropped: Int) {
+  require is_next_to_drop(candidates, chosen, dropped)
+  require is_complete_unmarked(candidates, chosen) or are_last_resorts(candidates, chosen)
+
+  spec rest = chosen.filter(site => site != dropped)
+  claim is_complete_unmarked(candidates, rest) or are_last_resorts(candidates, rest)
+
+  if not candidates[dropped].avoid { needed_is_last_resort(candidates, chosen) }
+}
+
+proof fn drop_one_more(picks: [Int], drops: [Int], dropped: Int) {
+  claim without(picks, drops + [dropped]) == without(picks, drops).filter(site => site != dropped)
+}
