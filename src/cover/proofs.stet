@@ -84,15 +84,32 @@ proof fn sum_of_part(part: [Int], whole: [Int], value: fn(Int) -> Int) {
 
 // Dropping.
 
+spec fn are_targets_below(candidates: [Candidate], target_count: Int) -> Bool {
+  every candidate in candidates {
+    every target in candidate.targets { 0 <= target < target_count }
+  }
+}
+
 spec fn site_count(candidates: [Candidate], chosen: [Int], target: Int) -> Int {
   chosen.count(site => covers(candidates, site, target))
 }
 
 // Each target's count is the number of chosen sites that cover it.
 spec fn are_counts(candidates: [Candidate], chosen: [Int], counts: [Int]) -> Bool {
-  (every candidate in candidates {
-    every target in candidate.targets { 0 <= target < counts.size }
-  }) and every target, count in counts { count == site_count(candidates, chosen, target) }
+  are_targets_below(candidates, counts.size)
+    and every target, count in counts { count == site_count(candidates, chosen, target) }
+}
+
+proof fn counts_without(candidates: [Candidate], chosen: [Int], counts: [Int], dropped: Int) {
+  require is_selection(candidates, chosen),
+    chosen.has(dropped),
+    are_counts(candidates, chosen, counts)
+  claim every target in 0..counts.size {
+    site_count(candidates, chosen.filter(other => other != dropped), target)
+      == counts[target] - if covers(candidates, dropped, target) { 1 } else { 0 }
+  } by {
+    count_without(candidates, chosen, dropped, target)
+  }
 }
 
 proof fn count_without(candidates: [Candidate], chosen: [Int], site: Int, target: Int) {
