@@ -2,21 +2,30 @@
 part of cover
 
 // What buying a site would add: the weight of the targets that aren't covered yet, and its cost.
-data Offer { gain: Int, cost: Cost, avoid: Bool }
+data Offer { site: Int, gain: Int, cost: Cost, avoid: Bool }
 
-// Compares gain per cost by cross-multiplying, which is exact and ranks a free site first. Of two
-// equal ratios the larger gain wins, since that takes fewer detectors. But at any price, a site to
-// avoid loses to an unmarked one that gains something, and to a marked one that gains more.
+// The order of picking, among offers that gain something. Of equals, the first listed is picked.
 fn Offer.beats(self, other: Offer) -> Bool {
-  if @avoid and not other.avoid { return @gain > 0 and other.gain == 0 }
-  if other.avoid and not @avoid { return @gain > 0 }
-  if @avoid {
-    return @gain > other.gain or (@gain == other.gain and @cost < other.cost)
-  }
+  match (@avoid, other.avoid) {
+    // More gain per cost, and then more gain, since that takes fewer detectors. Cross-multiplying
+    // is exact, and ranks a free site first.
+    (false, false) => {
+      mine = i128(@gain) * i128(other.cost.units)
+      theirs = i128(other.gain) * i128(@cost.units)
+      mine > theirs or (mine == theirs and @gain > other.gain)
+    }
 
-  mine = i128(@gain) * i128(other.cost.units)
-  theirs = i128(other.gain) * i128(@cost.units)
-  mine > theirs or (mine == theirs and @gain > other.gain)
+    // An unmarked site comes before one to avoid, at any price.
+    (false, true) => true
+    (true, false) => false
+
+    // More gain, and then a lower cost.
+    (true, true) => @gain > other.gain or (@gain == other.gain and @cost < other.cost)
+  }
+}
+
+fn Offer.improves_on(self, best: Offer?) -> Bool {
+  @gain > 0 and if best is some(other) { @beats(other) } else { true }
 }
 
 fn choose_greedily(candidates: [Candidate], weights: [Weight]) -> List<Int> {
@@ -27,7 +36,7 @@ fn choose_greedily(candidates: [Candidate], weights: [Weight]) -> List<Int> {
   claim if is_one_enough(candidates) { has_at_most_one_marked(candidates, result) }
 
   var chosen = List<Int>(), covered = Set<Int>()
-  var ceilings = candidates.map(candidate => candidate.offer(weights, covered).gain)
+  var ceilings = candidates.map(candidate => candidate.gain(weights, covered))
   while best_buy(candidates, weights, covered, edit ceilings) is some(site) {
     // Gains only fall, so a ceiling stays true from one pick to the next.
     invariant are_ceilings(candidates, weights, covered, ceilings)
@@ -88,30 +97,6 @@ fn best_buy(
     }
   }
 
-  // A site to avoid is only offered once the others have nothing left to cover.
-  claim if result is some(site) and candidates[site].avoid {
-    every candidate in candidates {
-      candidate.avoid or every target in candidate.targets { covered.has(target) }
-    }
-  }
-
-  // Between two sites to avoid, a lower cost never beats a larger gain.
-  claim if result is some(site) and candidates[site].avoid {
-    every other in candidates {
-      new_weight(other, weights, covered) <= new_weight(candidates[site], weights, covered)
-    }
-  }
-
-  // Between two unmarked sites, the one with more gain per cost wins.
-  claim if result is some(site) and not candidates[site].avoid {
-    every other in candidates {
-      other.avoid
-        or new_weight(other, weights, covered) * candidates[site].cost.units
-          <= new_weight(candidates[site], weights, covered) * other.cost.units
-    }
-  }
-
-  // That holds with the ties broken too.
   claim if result is some(site) {
     every other in 0..candidates.size {
       ranks_first(
@@ -124,64 +109,29 @@ fn best_buy(
     }
   }
 
-  // Any gain at all beats this first offer.
-  var best: Int? = none, best_offer = Offer { gain: 0, cost: 0, avoid: false }
+  var best: Offer? = none
   for site, candidate in candidates {
     invariant are_ceilings(candidates, weights, covered, ceilings)
-    invariant if best is some(index) {
-      0 <= index < site
-        and best_offer.gain > 0
-        and best_offer.gain == new_weight(candidates[index], weights, covered)
-        and best_offer.cost == candidates[index].cost
-        and best_offer.avoid == candidates[index].avoid
-    } else {
-      best_offer == Offer { gain: 0, cost: 0, avoid: false }
-        and every other in candidates[..site] { new_weight(other, weights, covered) == 0 }
-    }
+    invariant is_best_before(candidates, weights, covered, best, site)
 
-    invariant every other in candidates[..site] {
-      gain = new_weight(other, weights, covered)
-      if best_offer.avoid {
-        gain <= if other.avoid { best_offer.gain } else { 0 }
-      } else {
-        other.avoid or gain * best_offer.cost.units <= best_offer.gain * other.cost.units
-      }
-    }
-
-    invariant if best is some(index) {
-      every other in 0..site {
-        ranks_first(
-          candidates,
-          index,
-          best_offer.gain,
-          other,
-          new_weight(candidates[other], weights, covered),
-        )
-      }
-    }
-
-    at_most = Offer { gain: ceilings[site], cost: candidate.cost, avoid: candidate.avoid }
-    if not at_most.beats(best_offer) { continue }
-    offer = candidate.offer(weights, covered)
+    at_most = Offer { site, gain: ceilings[site], cost: candidate.cost, avoid: candidate.avoid }
+    if not at_most.improves_on(best) { continue }
+    offer = Offer { ..at_most, gain: candidate.gain(weights, covered) }
     ceilings[site] = offer.gain
-    if offer.beats(best_offer) {
-      best = site
-      best_offer = offer
-    }
+    if offer.improves_on(best) { best = offer }
   }
 
-  best
+  best?.site
 }
 
-fn Candidate.offer(self, weights: [Weight], covered: Set<Int>) -> Offer {
-  claim result.gain == new_weight(self, weights, covered), result.cost == @cost
-  claim result.avoid == @avoid
-  claim result.gain >= 0, (result.gain > 0) == any target in @targets { not covered.has(target) }
+fn Candidate.gain(self, weights: [Weight], covered: Set<Int>) -> Int {
+  claim result == new_weight(self, weights, covered)
+  claim result >= 0, (result > 0) == any target in @targets { not covered.has(target) }
 
   var gain = 0
   for target in @targets {
     if not covered.has(target) { gain += weights[target] }
   }
 
-  Offer { gain, cost: @cost, avoid: @avoid }
+  gain
 }

@@ -33,6 +33,34 @@ spec fn are_ceilings(
   }
 }
 
+// Of the sites before `end`, the offer is that of the one that ranks first, if any gains something.
+spec fn is_best_before(
+  candidates: [Candidate],
+  weights: [Weight],
+  covered: Set<Int>,
+  best: Offer?,
+  end: Int,
+) -> Bool {
+  require 0 <= end <= candidates.size
+
+  offer = best
+    else return every other in candidates[..end] { new_weight(other, weights, covered) == 0 }
+  0 <= offer.site < end
+    and offer.gain > 0
+    and offer.gain == new_weight(candidates[offer.site], weights, covered)
+    and offer.cost == candidates[offer.site].cost
+    and offer.avoid == candidates[offer.site].avoid
+    and every other in 0..end {
+      ranks_first(
+        candidates,
+        offer.site,
+        offer.gain,
+        other,
+        new_weight(candidates[other], weights, covered),
+      )
+    }
+}
+
 proof fn most_gain_is_enough(
   candidates: [Candidate],
   weights: [Weight],
