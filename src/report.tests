@@ -1,5 +1,6 @@
 import random
-import ./plant { Cell, Leak, Money, Site }
+import ./made_up { Record, numbered_plant, numbers }
+import ./plant { Leak }
 import ./samples { run_with, yard, yard_avoiding }
 
 fn report_for(plant: Plant, runs: [Run]) -> Text {
@@ -82,74 +83,34 @@ test "with no sites, the plan is empty and every leak is listed" {
     """
 }
 
-// For each leak and site, the seconds at which it alarms in each of three runs, with 0 for none.
-data Record { seconds: List<List<List<Int>>> }
-
 const model_leaks = 6
 const model_sites = 4
 
-// The odds and the few seconds make ties common, and leaks of every kind.
-fn Record.drawn(seed: u64) -> Record {
+// Three runs, with odds that make leaks of every kind common.
+fn drawn_record(seed: u64) -> Record {
   var rng = random.new(seed)
-  seconds = List.filled_by(model_leaks, _ => {
-    percent = [0, 10, 50, 70, 85][rng.below(5)]
-    List.filled_by(model_sites, _ => {
-      List.filled_by(3, _ => if rng.below(100) < percent { 1 + rng.below(4) } else { 0 })
-    })
-  })
-
-  Record { seconds }
+  Record.drawn(edit rng, [0, 10, 50, 70, 85], 3, model_sites, model_leaks)
 }
 
-fn Record.runs(self) -> List<Run> {
-  List.filled_by(3, run => {
-    var alarms = List<(Int, Int, Int)>()
-    for leak, by_site in @seconds {
-      for site, by_run in by_site {
-        if by_run[run] > 0 { alarms.push((site, leak, by_run[run])) }
-      }
-    }
-
-    run_with(alarms)
-  })
-}
-
-fn Record.count(self, leak: Int, sites: [Int]) -> Int {
-  [0, 1, 2].count(run => sites.any(site => @seconds[leak][site][run] > 0))
-}
-
-// Each leak and site differs from the others in everything that's printed about it.
-fn model_plant() -> Plant {
-  Plant {
-    ..yard(),
-    leaks: List.filled_by(model_leaks, leak => {
-      Leak { ..yard().leaks[0], name: "L{leak}", deadline_s: 40 + leak }
-    }),
-    sites: List.filled_by(model_sites, site => {
-      Site {
-        name: "S{site}",
-        cell: Cell { column: 10 + site, row: site },
-        cost: Money.units(100 * (9 - site)),
-      }
-    }),
-  }
+fn model_plant(avoided: [Int] = []) -> Plant {
+  numbered_plant(numbers(model_sites).map(site => 9 - site), avoided, model_leaks)
 }
 
 // The rows of the three tables, with one space between their words.
 fn model_rows(record: Record, chosen: [Int]) -> List<Text> {
-  leaks = List.filled_by(model_leaks, leak => leak)
+  leaks = numbers(model_leaks)
   var site_rows = List<Text>(), covered_rows = List<Text>(), uncatchable_rows = List<Text>()
   for site in chosen {
-    caught = leaks.filter(leak => record.count(leak, [site]) == 3).map(leak => "L{leak}")
+    caught = leaks.filter(leak => record.hits([site], leak) == 3).map(leak => "L{leak}")
     site_rows.push("S{site} {10 + site} {site} {9 - site}.00 {caught.join(", ")}")
   }
 
   for leak in leaks {
     var soonest: (Int, Int)? = none
     for site in chosen {
-      slowest = record.seconds[leak][site].sorted()[2]
-      is_sooner = soonest is none or slowest < (soonest?.0 else 0)
-      if record.count(leak, [site]) == 3 and is_sooner { soonest = (slowest, site) }
+      if record.hits([site], leak) < 3 { continue }
+      slowest = numbers(3).filter_map(run => record.seconds.get((run, site, leak))).sorted()[2]
+      if soonest is none or slowest < (soonest?.0 else 0) { soonest = (slowest, site) }
     }
 
     if soonest is some((second, site)) {
@@ -159,14 +120,14 @@ fn model_rows(record: Record, chosen: [Int]) -> List<Text> {
 
     var most = 0, best = "none"
     for site in 0..model_sites {
-      count = record.count(leak, [site])
+      count = record.hits([site], leak)
       if count > most {
         most = count
         best = "{count}/3 runs at S{site}"
       }
     }
 
-    shares = "{record.count(leak, chosen)}/3 runs {record.count(leak, [0, 1, 2, 3])}/3 runs"
+    shares = "{record.hits(chosen, leak)}/3 runs {record.hits([0, 1, 2, 3], leak)}/3 runs"
     uncatchable_rows.push("L{leak} {40 + leak} s {shares} {best}")
   }
 
@@ -174,14 +135,15 @@ fn model_rows(record: Record, chosen: [Int]) -> List<Text> {
 }
 
 test "the report's rows and counts match a simple model" (seed: u64) {
-  record = Record.drawn(seed)
+  record = drawn_record(seed)
   chosen = plan.make_plan(model_plant(), record.runs()).sites
   lines =
     report_for(model_plant(), record.runs()).lines().map(line => line.words().list().join(" "))
   rows = lines.filter(line => line.bytes is ['L' | 'S', '0'..='9', ..])
   expect rows == model_rows(record, chosen)
 
-  lost = record.seconds.count(by_site => by_site.all(by_run => by_run.has(0)))
+  lost = numbers(model_leaks)
+    .count(leak => numbers(model_sites).all(site => record.hits([site], leak) < 3))
   detectors = chosen.size.with_noun("detector", "detectors")
   expect lines.has("Plan: {detectors}, total cost {chosen.sum(site => 9 - site)}.00")
   expect lines.has("Covered leaks: {model_leaks - lost} of {model_leaks}")
@@ -192,9 +154,8 @@ test "the opening lines name just the marked sites that are in the plan, in its 
   seed: u64,
   marks: [Bool; model_sites],
 ) {
-  var marked = model_plant()
-  for site, avoid in marks { marked.sites[site].avoid = avoid }
-  runs = Record.drawn(seed).runs()
+  marked = model_plant(avoided: numbers(model_sites).filter(site => marks[site]))
+  runs = drawn_record(seed).runs()
   names = plan.make_plan(marked, runs).sites.filter(site => marks[site]).map(site => "S{site}")
 
   var opening = "Simulated 3 runs with seed 7.\n"

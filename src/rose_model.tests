@@ -1,7 +1,7 @@
 // A slow, plain model of planning for a rose, and made-up alarms to try it on.
 import random
-import ./plant { Cell, Leak, Money, Percent, Plant, Site }
-import ./samples { run_with, yard }
+import ./made_up { Record, numbered_plant, numbers }
+import ./plant { Percent, Plant }
 import ./year { WindRuns, Year }
 
 pub data Model {
@@ -10,10 +10,8 @@ pub data Model {
   avoided: List<Int>,     // the sites to avoid
   leak_count: Int,
   run_count: Int,
-  seconds: Map<(Int, Int, Int, Int), Int>,  // the alarms, by wind, run, leak and site
+  records: List<Record>,  // each wind's alarms
 }
-
-pub fn numbers(count: Int) -> List<Int> { List.filled_by(count, number => number) }
 
 // The odds and the few values make ties common, and free sites, and leaks of every kind.
 pub fn Model.drawn(seed: u64, has_marks: Bool = false) -> Model {
@@ -24,18 +22,13 @@ pub fn Model.drawn(seed: u64, has_marks: Bool = false) -> Model {
     avoided: [],
     leak_count: rng.below(6),
     run_count: 1 + rng.below(3),
-    seconds: Map(),
+    records: [],
   }
 
-  for wind in model.winds() {
-    for leak in model.leaks() {
-      odds = [10, 30, 50, 80][rng.below(4)]
-      for run in model.runs() {
-        for site in model.sites() {
-          if rng.below(100) < odds { model.seconds[(wind, run, leak, site)] = 1 + rng.below(4) }
-        }
-      }
-    }
+  for _ in model.winds() {
+    model.records.push(
+      Record.drawn(edit rng, [10, 30, 50, 80], model.run_count, model.prices.size, model.leak_count)
+    )
   }
 
   if has_marks { model.avoided = model.sites().filter(_ => rng.below(2) == 0) }
@@ -48,44 +41,24 @@ pub fn Model.runs(self) -> List<Int> { numbers(@run_count) }
 pub fn Model.leaks(self) -> List<Int> { numbers(@leak_count) }
 pub fn Model.sites(self) -> List<Int> { numbers(@prices.size) }
 
-// Each leak and site differs from the others in its name, and in its deadline or its cell.
-pub fn Model.plant(self) -> Plant {
-  Plant {
-    ..yard(),
-    leaks: @leaks().map(leak => Leak { ..yard().leaks[0], name: "L{leak}", deadline_s: 40 + leak }),
-    sites: @sites().map(site => Site {
-      name: "S{site}",
-      cell: Cell { column: 10 + site, row: site },
-      cost: Money.units(100 * @prices[site]),
-      avoid: @avoided.has(site),
-    }),
-  }
-}
+pub fn Model.plant(self) -> Plant { numbered_plant(@prices, @avoided, @leak_count) }
 
 pub fn Model.year(self) -> Year {
   winds = @winds().map(wind => WindRuns {
     name: "W{wind}",
     percent: Percent.units(@hundredths[wind]),
-    runs: @runs().map(run => {
-      alarms = @seconds.entry_list().filter(entry => entry.key.0 == wind and entry.key.1 == run)
-      run_with(alarms.map(entry => (entry.key.3, entry.key.2, entry.value)))
-    }),
+    runs: @records[wind].runs(),
   })
 
   Year { run_count: @run_count, winds }
 }
 
-// Counts the wind's runs in which any of the sites detects the leak.
-fn Model.hits(self, sites: [Int], leak: Int, wind: Int) -> Int {
-  @runs().count(run => sites.any(site => @seconds.has((wind, run, leak, site))))
-}
-
 pub fn Model.covered_winds(self, sites: [Int], leak: Int) -> List<Int> {
-  @winds().filter(wind => @hits(sites, leak, wind) == @run_count)
+  @winds().filter(wind => @records[wind].hits(sites, leak) == @run_count)
 }
 
 pub fn Model.uncatchable_winds(self, leak: Int) -> List<Int> {
-  @winds().filter(wind => @hits(@sites(), leak, wind) < @run_count)
+  @winds().filter(wind => @records[wind].hits(@sites(), leak) < @run_count)
 }
 
 // The leaks that would lose a covered wind without the site.
@@ -96,7 +69,8 @@ pub fn Model.needing(self, sites: [Int], site: Int) -> List<Int> {
 
 // The mean of these leaks' percentages, in hundredths, found by counting up to it.
 pub fn Model.mean_hundredths(self, sites: [Int], leaks: [Int]) -> Int {
-  total = leaks.sum(leak => @winds().sum(wind => @hundredths[wind] * @hits(sites, leak, wind)))
+  total =
+    leaks.sum(leak => @winds().sum(wind => @hundredths[wind] * @records[wind].hits(sites, leak)))
   var mean = 0
   while (mean + 1) * @run_count * leaks.size <= total { mean += 1 }
   mean
@@ -104,7 +78,7 @@ pub fn Model.mean_hundredths(self, sites: [Int], leaks: [Int]) -> Int {
 
 fn Model.catchable_weight(self, sites: [Int]) -> Int {
   @leaks().sum(leak => {
-    @covered_winds(@sites(), leak).sum(wind => @hundredths[wind] * @hits(sites, leak, wind))
+    @covered_winds(@sites(), leak).sum(wind => @hundredths[wind] * @records[wind].hits(sites, leak))
   })
 }
 

@@ -72,7 +72,8 @@ fn model_covered_row(model: Model, chosen: [Int], leak: Int) -> Text {
   var slowest = 0, worst = 0
   for wind in model.winds() {
     for run in model.runs() {
-      first = chosen.filter_map(site => model.seconds.get((wind, run, leak, site))).sorted()[0]
+      first =
+        chosen.filter_map(site => model.records[wind].seconds.get((run, site, leak))).sorted()[0]
       if first > slowest {
         slowest = first
         worst = wind
