@@ -1,15 +1,17 @@
-fn site(cost: Cost, leaks: [Int]) -> Candidate { Candidate { cost, targets: Set.of(leaks) } }
+fn site(cost: Cost, targets: [Int]) -> Candidate { Candidate { cost, targets: Set.of(targets) } }
 
-fn avoided(cost: Cost, leaks: [Int]) -> Candidate { Candidate { ..site(cost, leaks), avoid: true } }
+fn avoided(cost: Cost, targets: [Int]) -> Candidate {
+  Candidate { ..site(cost, targets), avoid: true }
+}
 
 const equal: List<Weight> = [1, 1, 1, 1, 1]
 
-test "the most leaks per cost comes first, and not the most leaks or the lowest cost" {
+test "the most targets per cost comes first, and not the most targets or the lowest cost" {
   candidates = [site(100, [1, 2, 3, 4]), site(9, [4]), site(15, [1, 2]), site(30, [3])]
   expect choose_sites(candidates, equal) == [2, 1, 3]
 }
 
-test "leaks that are already covered add nothing to an offer" {
+test "targets that are already covered add nothing to an offer" {
   expect choose_sites([site(10, [1, 2, 3]), site(11, [2, 3, 4]), site(10, [4])], equal) == [0, 2]
 }
 
@@ -86,18 +88,18 @@ test "a site to avoid isn't kept so that a dearer one can be dropped" {
   expect choose_sites(candidates, equal) == [0, 2, 3]
 }
 
-// In the model, a site is a small price and one bit for each of eight leaks.
+// In the model, a site is a small price and one bit for each of eight targets.
 type Price = Int where 0 <= it <= 12
 type SmallWeight = Int where 1 <= it <= 4
-data ModelSite { price: Price, leaks: u8, avoid: Bool }
+data ModelSite { price: Price, targets: u8, avoid: Bool }
 
-fn leaks_in(bits: u8) -> List<Int> {
-  List.filled_by(8, leak => leak).filter(leak => ((bits >> leak) & 1) == 1)
+fn targets_in(bits: u8) -> List<Int> {
+  List.filled_by(8, target => target).filter(target => ((bits >> target) & 1) == 1)
 }
 
 fn union_of(sites: [ModelSite], chosen: [Int]) -> u8 {
   var bits: u8 = 0
-  for index in chosen { bits |= sites[index].leaks }
+  for index in chosen { bits |= sites[index].targets }
   bits
 }
 
@@ -106,7 +108,7 @@ fn model_choice(sites: [ModelSite], weights: [Weight]) -> List<Int> {
   loop {
     var ranking = List<(Bool, F64, Int, Int)>()
     for index, candidate in sites {
-      gain = leaks_in(candidate.leaks & ~union_of(sites, chosen)).sum(leak => weights[leak])
+      gain = targets_in(candidate.targets & ~union_of(sites, chosen)).sum(target => weights[target])
       if gain == 0 { continue }
       ranking.push(
         if candidate.avoid {
@@ -135,7 +137,7 @@ test "the choice matches a simple model" (drawn_sites: List<ModelSite>, drawn: [
   sites = drawn_sites.map(model => ModelSite { ..model, avoid: has_marks and model.avoid })
   weights: List<Weight> = drawn.map(weight => if is_weighted { weight } else { 1 })
   candidates = sites.map(model => Candidate {
-    ..site(plant.Money.units(model.price), leaks_in(model.leaks)),
+    ..site(plant.Money.units(model.price), targets_in(model.targets)),
     avoid: model.avoid,
   })
 

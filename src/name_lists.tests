@@ -1,12 +1,9 @@
 // Whatever the names, each list of them in either report has to read back as just those names.
-import ./plan
-import ./plant { Leak, Name, Plant, Site }
+import ./plant { Name, Plant, Site }
 import ./report
-import ./rose_plan
 import ./rose_report
-import ./samples { run_with, wind_with, yard }
-import ./simulation { Run }
-import ./year { WindRuns, Year }
+import ./samples { run_with, wind_with, yard, yard_with_leaks, year_with }
+import ./year { Year }
 
 table Piece | text: Str {
   letter    | "a"
@@ -64,33 +61,23 @@ fn last_resorts(printed: Str) -> List<Text> {
   read_list(lists[0].trim_suffix("."))
 }
 
-fn wind_report(plant: Plant, run: Run) -> Text {
-  report.render(plant, [run], 1, plan.make_plan(plant, [run]))
-}
-
-fn year_report(plant: Plant, winds: [WindRuns]) -> Text {
-  year = Year { run_count: 1, winds }
-  rose_report.render(plant, year, 1, rose_plan.make_rose_plan(plant, year))
-}
-
 test "each list of names reads back as those names" (spellings: Spellings) {
   names = spellings.map(spelling => spelling.name())
   expected = names.map(name => "{name}")
   plant = Plant {
-    ..yard(),
-    leaks: names.map(name => Leak { ..yard().leaks[0], name }),
+    ..yard_with_leaks(names),
     sites: names.map(name => Site { ..yard().sites[0], name, avoid: true }),
   }
 
-  all_at_one_site = run_with(List.filled_by(names.size, leak => (0, leak, 1)))
-  expect listed_under("Catches", wind_report(plant, all_at_one_site)) == expected
-  expect listed_under("Needed for", year_report(plant, [wind_with("w", 1, [all_at_one_site])]))
+  all_at_one_site = [run_with(List.filled_by(names.size, leak => (0, leak, 1)))]
+  expect listed_under("Catches", report.report_for(plant, all_at_one_site)) == expected
+  expect listed_under("Needed for", rose_report.report_for(plant, year_with(all_at_one_site)))
     == expected
 
-  missed = names.map(name => wind_with(name, 1, [run_with([])]))
-  expect listed_under("Uncatchable in", year_report(plant, missed)) == expected
+  missed = Year { run_count: 1, winds: names.map(name => wind_with(name, 1, [run_with([])])) }
+  expect listed_under("Uncatchable in", rose_report.report_for(plant, missed)) == expected
 
-  each_at_its_own = run_with(List.filled_by(names.size, leak => (leak, leak, 1)))
-  expect last_resorts(wind_report(plant, each_at_its_own)) == expected
-  expect last_resorts(year_report(plant, [wind_with("w", 1, [each_at_its_own])])) == expected
+  each_at_its_own = [run_with(List.filled_by(names.size, leak => (leak, leak, 1)))]
+  expect last_resorts(report.report_for(plant, each_at_its_own)) == expected
+  expect last_resorts(rose_report.report_for(plant, year_with(each_at_its_own))) == expected
 }

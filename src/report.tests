@@ -1,14 +1,9 @@
 import random
 import ./made_up { Record, numbered_plant, numbers }
-import ./plant { Leak }
-import ./samples { run_with, yard, yard_avoiding }
+import ./samples { run_with, yard, yard_avoiding, yard_with_leaks }
 
-fn report_for(plant: Plant, runs: [Run]) -> Text {
+pub fn report_for(plant: Plant, runs: [Run]) -> Text {
   render(plant, runs, 7, plan.make_plan(plant, runs))
-}
-
-fn yard_with_leaks(names: [plant.Name]) -> Plant {
-  Plant { ..yard(), leaks: names.map(name => Leak { ..yard().leaks[0], name }) }
 }
 
 test "a covered leak shows the chosen site whose slowest alarm is soonest" {

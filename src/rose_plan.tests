@@ -1,5 +1,5 @@
 import ./rose_model { Model }
-import ./samples { run_with, wind_with, yard, yard_avoiding }
+import ./samples { run_with, wind_with, yard, yard_avoiding, year_with }
 
 // In the yard, site 0 costs 100 and site 1 costs 1,250.50.
 const by_cheap = run_with([(0, 0, 3)])
@@ -40,10 +40,7 @@ test "a plant with a rose may have no sites, or no leaks" {
 }
 
 fn plan_avoiding_cheap(runs: [simulation.Run]) -> RosePlan {
-  make_rose_plan(yard_avoiding(0), Year {
-    run_count: runs.size,
-    winds: [wind_with("a", 100, runs)],
-  })
+  make_rose_plan(yard_avoiding(0), year_with(runs))
 }
 
 test "a cheap site to avoid is chosen only for a run that no other site detects" {

@@ -1,14 +1,12 @@
-import ./plant { Leak, Name }
 import ./rose_model { Model }
-import ./samples { run_with, wind_with, yard }
+import ./samples { run_with, wind_with, yard, yard_with_leaks }
 
-fn report_for(plant: Plant, year: Year) -> Text {
+pub fn report_for(plant: Plant, year: Year) -> Text {
   render(plant, year, 7, rose_plan.make_rose_plan(plant, year))
 }
 
 test "alarms in an uncatchable wind count in the percentages, but make no site needed" {
-  names: List<Name> = ["valve", "pump"]
-  plant = Plant { ..yard(), leaks: names.map(name => Leak { ..yard().leaks[0], name }) }
+  plant = yard_with_leaks(["valve", "pump"])
   calm = [run_with([(0, 0, 9), (1, 1, 2)]), run_with([(0, 0, 20), (1, 0, 4), (1, 1, 2)])]
   gale = [run_with([(0, 0, 9), (0, 1, 1)]), run_with([(0, 0, 3)])]
   year = Year { run_count: 2, winds: [wind_with("calm", 60, calm), wind_with("gale", 10.01, gale)] }

@@ -1,7 +1,7 @@
 // Plants that the tests of several modules share.
 import ./plant { Cell, Grid, Leak, Money, Name, Plant, Site, Wind, WindPercent }
 import ./simulation { Pair, Run }
-import ./year { WindRuns }
+import ./year { WindRuns, Year }
 
 // The wind blows steadily east, so the leak's gas passes `east` and never reaches `west`.
 pub const yard_json = """
@@ -33,6 +33,10 @@ pub const yard_wind = Wind { from_degrees: 270.0, speed_m_per_s: 2.0, wander_deg
 
 pub fn yard() -> Plant {
   plant.parse(yard_json).plant catch e { panic("{e.message}") }
+}
+
+pub fn yard_with_leaks(names: [Name]) -> Plant {
+  Plant { ..yard(), leaks: names.map(name => Leak { ..yard().leaks[0], name }) }
 }
 
 pub fn yard_avoiding(site: Int) -> Plant {
@@ -93,4 +97,9 @@ pub fn run_with(alarms: [(Int, Int, Int)]) -> Run {
 
 pub fn wind_with(name: Name, percent: WindPercent, runs: [Run]) -> WindRuns {
   WindRuns { name, percent, runs }
+}
+
+// A year in which one wind blows all the time.
+pub fn year_with(runs: [Run]) -> Year {
+  Year { run_count: runs.size, winds: [wind_with("a", 100, runs)] }
 }
