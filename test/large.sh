@@ -3,17 +3,8 @@
 # are the same and that the numbers in them agree.
 set -eu
 
-awk 'function cell(n) { return sprintf("{\"column\":%d,\"row\":%d}", n * 37 % 199, n * 61 % 197) }
-BEGIN {
-  print "{\"grid\":{\"columns\":200,\"rows\":200,\"cell_m\":2},\"alarm_mg_per_m3\":10,"
-  print "\"wind\":{\"from_degrees\":250,\"speed_m_per_s\":3},\"deadline_s\":120,\"leaks\":["
-  for (i = 0; i < 100; i++)
-    printf "%s{\"name\":\"L%d\",\"cell\":%s,\"rate_g_per_s\":%d}\n", i ? "," : "", i, cell(i + 900), 5 + i % 70
-  print "],\"sites\":["
-  for (i = 0; i < 500; i++)
-    printf "%s{\"name\":\"S%d\",\"cell\":%s,\"cost\":%d}\n", i ? "," : "", i, cell(i), 500 + i * 53 % 499
-  print "]}"
-}' > plant.json
+awk -v size=200 -v east=199 -v north=197 -v deadline=120 -v winds=0 \
+  -f "$(dirname "$0")/large_plant.awk" > plant.json
 
 # Leaks at the downwind edge have no site to catch them, so the exit code is 1.
 for name in first second; do

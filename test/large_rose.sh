@@ -3,20 +3,8 @@
 # that the two reports are the same and that the numbers in them agree.
 set -eu
 
-awk 'function cell(n) { return sprintf("{\"column\":%d,\"row\":%d}", n * 37 % 59, n * 61 % 53) }
-BEGIN {
-  print "{\"grid\":{\"columns\":60,\"rows\":60,\"cell_m\":2},\"alarm_mg_per_m3\":10,"
-  print "\"deadline_s\":15,\"winds\":["
-  for (i = 0; i < 8; i++)
-    printf "%s{\"name\":\"W%d\",\"percent\":%d.25,\"from_degrees\":%d,\"speed_m_per_s\":3}\n", i ? "," : "", i, 8 + i, 45 * i
-  print "],\"leaks\":["
-  for (i = 0; i < 100; i++)
-    printf "%s{\"name\":\"L%d\",\"cell\":%s,\"rate_g_per_s\":%d}\n", i ? "," : "", i, cell(i + 900), 5 + i % 70
-  print "],\"sites\":["
-  for (i = 0; i < 500; i++)
-    printf "%s{\"name\":\"S%d\",\"cell\":%s,\"cost\":%d}\n", i ? "," : "", i, cell(i), 500 + i * 53 % 499
-  print "]}"
-}' > plant.json
+awk -v size=60 -v east=59 -v north=53 -v deadline=15 -v winds=8 \
+  -f "$(dirname "$0")/large_plant.awk" > plant.json
 
 # A leak at an edge has no site to catch it when the wind blows that way, so the exit code is 1.
 code=0
