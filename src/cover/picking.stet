@@ -40,10 +40,7 @@ fn choose_greedily(candidates: [Candidate], weights: [Weight]) -> List<Int> {
   while best_buy(candidates, weights, covered, edit ceilings) is some(site) {
     // Gains only fall, so a ceiling stays true from one pick to the next.
     invariant are_ceilings(candidates, weights, covered, ceilings)
-    invariant every target: Int {
-      covered.has(target) == any each in chosen { covers(candidates, each, target) }
-    }
-
+    invariant is_covered_by(candidates, chosen, covered)
     invariant every i, each in chosen { is_next_pick(candidates, weights, chosen[..i], each) }
     invariant is_complete_unmarked(candidates, chosen)
       or every each in chosen { 0 <= each < candidates.size and not candidates[each].avoid }
@@ -58,18 +55,13 @@ fn choose_greedily(candidates: [Candidate], weights: [Weight]) -> List<Int> {
       proof most_gain_is_enough(candidates, weights, covered, candidates[site])
     }
 
-    prove every other in 0..candidates.size {
-      new_weight(candidates[other], weights, covered)
-        == gain_after(candidates, weights, chosen, other)
-    }
-
-    prove is_next_pick(candidates, weights, chosen, site)
-    chosen.push(site)
+    proof best_buy_is_next_pick(candidates, weights, chosen, covered, site)
     spec before = covered
+
+    chosen.push(site)
     covered.add_all(candidates[site].targets)
-    prove every candidate in candidates {
-      new_weight(candidate, weights, covered) <= new_weight(candidate, weights, before)
-    }
+
+    proof gains_only_fall(candidates, weights, before, covered)
   }
 
   chosen
@@ -97,17 +89,7 @@ fn best_buy(
     }
   }
 
-  claim if result is some(site) {
-    every other in 0..candidates.size {
-      ranks_first(
-        candidates,
-        site,
-        new_weight(candidates[site], weights, covered),
-        other,
-        new_weight(candidates[other], weights, covered),
-      )
-    }
-  }
+  claim if result is some(site) { ranks_first_of_all(candidates, weights, covered, site) }
 
   var best: Offer? = none
   for site, candidate in candidates {

@@ -21,6 +21,30 @@ spec fn new_weight(candidate: Candidate, weights: [Weight], covered: Set<Int>) -
     .sum(target => if covered.has(target) { 0 } else { weight_of(weights, target) })
 }
 
+// The set has just the targets that the chosen sites cover.
+spec fn is_covered_by(candidates: [Candidate], chosen: [Int], covered: Set<Int>) -> Bool {
+  every target: Int {
+    covered.has(target) == any site in chosen { covers(candidates, site, target) }
+  }
+}
+
+spec fn ranks_first_of_all(
+  candidates: [Candidate],
+  weights: [Weight],
+  covered: Set<Int>,
+  site: Int,
+) -> Bool {
+  0 <= site < candidates.size and every other in 0..candidates.size {
+    ranks_first(
+      candidates,
+      site,
+      new_weight(candidates[site], weights, covered),
+      other,
+      new_weight(candidates[other], weights, covered),
+    )
+  }
+}
+
 // No site would gain more than its ceiling.
 spec fn are_ceilings(
   candidates: [Candidate],
@@ -59,6 +83,36 @@ spec fn is_best_before(
         new_weight(candidates[other], weights, covered),
       )
     }
+}
+
+proof fn best_buy_is_next_pick(
+  candidates: [Candidate],
+  weights: [Weight],
+  chosen: [Int],
+  covered: Set<Int>,
+  site: Int,
+) {
+  require is_covered_by(candidates, chosen, covered),
+    ranks_first_of_all(candidates, weights, covered, site)
+  require new_weight(candidates[site], weights, covered) > 0
+  claim is_next_pick(candidates, weights, chosen, site)
+
+  prove every other in 0..candidates.size {
+    new_weight(candidates[other], weights, covered)
+      == gain_after(candidates, weights, chosen, other)
+  }
+}
+
+proof fn gains_only_fall(
+  candidates: [Candidate],
+  weights: [Weight],
+  before: Set<Int>,
+  after: Set<Int>,
+) {
+  require every target in before { after.has(target) }
+  claim every candidate in candidates {
+    new_weight(candidate, weights, after) <= new_weight(candidate, weights, before)
+  }
 }
 
 proof fn most_gain_is_enough(
