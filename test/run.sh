@@ -19,6 +19,18 @@ expect_text() {
   grep -qF -- "$2" "$1" || { echo "expected '$2' in $1, but got: $(cat "$1")"; exit 1; }
 }
 
+expect_exit 0 "$PROGRAM" "$examples/pump_yard.json"
+diff "$examples/pump_yard.txt" out
+
+# README.md shows each of these files in full.
+readme=$(sed 's/^    //' "$examples/../README.md")
+for name in pump_yard.json pump_yard.txt tank_farm.txt tank_farm_rose.txt; do
+  case $readme in
+    *"$(cat "$examples/$name")"*) ;;
+    *) echo "README.md doesn't show examples/$name"; exit 1 ;;
+  esac
+done
+
 expect_exit 1 "$PROGRAM" "$examples/tank_farm.json"
 diff "$examples/tank_farm.txt" out
 
