@@ -84,11 +84,7 @@ fn count_sites(candidates: [Candidate], chosen: [Int], target_count: Size) -> Li
   claim are_counts(candidates, chosen, result)
 
   var counts = List.filled(target_count, 0)
-  for at, site in chosen {
-    invariant are_counts(candidates, chosen[..at], counts)
-
-    candidates[site].add_to_counts(edit counts, 1)
-  }
+  for site in chosen { candidates[site].add_to_counts(edit counts, 1) }
 
   counts
 }

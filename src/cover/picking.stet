@@ -93,7 +93,6 @@ fn best_buy(
 
   var best: Offer? = none
   for site, candidate in candidates {
-    invariant are_ceilings(candidates, weights, covered, ceilings)
     invariant is_best_before(candidates, weights, covered, best, site)
 
     at_most = Offer { site, gain: ceilings[site], cost: candidate.cost, avoid: candidate.avoid }

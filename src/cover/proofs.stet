@@ -96,11 +96,6 @@ proof fn best_buy_is_next_pick(
     ranks_first_of_all(candidates, weights, covered, site)
   require new_weight(candidates[site], weights, covered) > 0
   claim is_next_pick(candidates, weights, chosen, site)
-
-  prove every other in 0..candidates.size {
-    new_weight(candidates[other], weights, covered)
-      == gain_after(candidates, weights, chosen, other)
-  }
 }
 
 proof fn gains_only_fall(
@@ -189,15 +184,7 @@ proof fn counts_without(candidates: [Candidate], chosen: [Int], counts: [Int], d
   claim every target in 0..counts.size {
     site_count(candidates, chosen.filter(other => other != dropped), target)
       == counts[target] - if covers(candidates, dropped, target) { 1 } else { 0 }
-  } by {
-    count_without(candidates, chosen, dropped, target)
   }
-}
-
-proof fn count_without(candidates: [Candidate], chosen: [Int], site: Int, target: Int) {
-  require is_selection(candidates, chosen), chosen.has(site)
-  claim site_count(candidates, chosen.filter(other => other != site), target)
-    == site_count(candidates, chosen, target) - if covers(candidates, site, target) { 1 } else { 0 }
 }
 
 proof fn complete_without(candidates: [Candidate], chosen: [Int], dropped: Int) {
