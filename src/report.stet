@@ -28,9 +28,10 @@ fn plan_section(plant: Plant, runs: [Run], plan: Plan) -> Text {
 fn covered_section(plant: Plant, runs: [Run], plan: Plan) -> Text {
   rows = plan.covered.map(leak => {
     catchers = plan.sites.filter(site => catches(runs, site, leak))
-    quickest = catchers.min_by(site => slowest_alarm(runs, [site], leak))
+    seconds = catchers.map(site => slowest_alarm(runs, [site], leak))
+    quickest = seconds.find_min_by(second => second)
       else panic("a covered leak has a chosen site that catches it")
-    (slowest_alarm(runs, [quickest], leak), plant.sites[quickest].name)
+    (seconds[quickest], plant.sites[catchers[quickest]].name)
   })
 
   sections.covered_section(plant, plan.covered, "At site", rows)

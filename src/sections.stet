@@ -72,12 +72,18 @@ pub fn leak_section(
 
 // The latest, over these runs, of the first alarm at any of the sites.
 pub fn slowest_alarm(runs: [Run], sites: [Int], leak: Int) -> Int {
-  firsts = runs.map(run => {
-    sites.filter_map(site => run.alarm_second(site, leak)).min()
-      else panic("a covered leak is detected in every run")
-  })
+  runs.map(run => first_alarm(run, sites, leak)).max() else panic("a wind has a run")
+}
 
-  firsts.max() else panic("a wind has a run")
+// This is called for every run of every covered leak, so it builds no list.
+fn first_alarm(run: Run, sites: [Int], leak: Int) -> Int {
+  var first: Int? = none
+  for site in sites {
+    second = run.alarm_second(site, leak) else continue
+    first = min(second, first else second)
+  }
+
+  first else panic("a covered leak is detected in every run")
 }
 
 pub fn money(amount: Money) -> Text { amount.text().with_commas() }

@@ -15,12 +15,15 @@ pub data Pair { leak: Int, site: Int }
 pub data Run { alarms: Map<Pair, Int> }
 
 // Here and in every other module, a function takes the site or sites first, and then the leak.
-pub fn Run.alarm_second(self, site: Int, leak: Int) -> Int? { @alarms.get(Pair { leak, site }) }
+// This and Run.detects are inline because planning calls them for every site, leak and run.
+pub inline fn Run.alarm_second(self, site: Int, leak: Int) -> Int? {
+  @alarms.get(Pair { leak, site })
+}
 
 pub spec fn detects(run: Run, site: Int, leak: Int) -> Bool { run.alarms.has(Pair { leak, site }) }
 
 // Returns true if the site alarms before the leak's deadline.
-pub fn Run.detects(self, site: Int, leak: Int) -> Bool {
+pub inline fn Run.detects(self, site: Int, leak: Int) -> Bool {
   claim result == detects(self, site, leak)
 
   @alarm_second(site, leak) is not none
