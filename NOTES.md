@@ -2,10 +2,10 @@
 
 ## Rules that must always hold
 A plan has to detect *targets*. With `wind`, a target is a leak that one and the same site catches
-in every run, and all targets weigh the same. With `winds`, it's one run of one leak, in a wind where
-that leak isn't uncatchable, and it weighs its wind's percent divided by the number of runs. A site
-covers the targets that it catches or detects, and its *gain* is the weight of those that no earlier
-pick covers. A site to avoid counts as a site in every rule.
+in every run, and all targets weigh the same. With `winds`, it's one run of one leak, in a wind
+where that leak isn't uncatchable, and it weighs its wind's percent divided by the number of runs. A
+site covers the targets that it catches or detects, and its *gain* is the weight of those that no
+earlier pick covers. A site to avoid counts as a site in every rule.
 
 1. A site detects a leak exactly when one of its readings before the deadline is at the alarm level
    or more.
